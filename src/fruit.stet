@@ -19,7 +19,7 @@ pub type Points = Int where 0 <= it <= 100
 // Ripeness in thousandths of a point, so that even an hour in the cooler counts.
 pub type Ripeness = Int where 0 <= it <= fully_rotten
 const per_point = 1000
-const fully_rotten = 100 * per_point
+pub const fully_rotten = 100 * per_point
 
 // From the cooler to the sunny tray in a heat wave.
 pub type Celsius = Int where 7 <= it <= 40

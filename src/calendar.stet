@@ -1,0 +1,13 @@
+// The season's weeks, days and hours. A week runs from Sunday to Saturday, and a day runs from one
+// opening time to the next.
+
+pub const weeks = 4
+pub const days_per_week = 7
+pub const hours_per_day = 24
+pub const season_days = weeks * days_per_week
+
+// All of these count from 0.
+pub type Week = Int where 0 <= it < weeks
+pub type Day = Int where 0 <= it < season_days
+
+pub fn week_of(day: Day) -> Week { day / days_per_week }

@@ -1,0 +1,139 @@
+// The stock, the till, and the record of every piece that came and went. Nothing outside this
+// module can change them.
+import ./air { Air }
+import ./calendar { Day }
+import ./fruit { Celsius, Gas, Kind, Piece, Points }
+import ./layout { Slot, Weather, slot_count }
+
+pub const opening_cash = 40
+
+pub type Shelves = [Piece?; slot_count]
+
+pub data Purchase { kind: Kind, day: Day }
+pub data Composted { piece: Piece, day: Day }
+
+pub type Refusal = slot_taken | slot_empty | too_dear
+
+pub type Stall {
+  pub readonly shelves: Shelves,
+  pub readonly air: Air,
+  pub readonly cash: Int = opening_cash,
+  // A piece's id is its position in this list.
+  pub readonly purchases: List<Purchase> = [],
+  pub readonly compost_heap: List<Composted> = [],
+}
+  // Every piece that was bought is in exactly one place, and there are no other pieces.
+  claim every id: Int {
+    copies_on(@shelves, id) + @compost_heap.count(entry => entry.piece.id == id)
+      == if 0 <= id < @purchases.size { 1 } else { 0 }
+  }
+  claim every slot in 0..slot_count {
+    if @shelves[slot] is some(piece) {
+      piece.id < @purchases.size and every other in 0..slot { @shelves[other]?.id != piece.id }
+    }
+  }
+  claim @cash == opening_cash - @purchases.sum(purchase => Int(purchase.kind.cost))
+  claim @cash >= 0
+  claim every method { none_is_greener(old @shelves, @shelves) }
+
+spec fn copies_on(shelves: [Piece?], id: Int) -> Int {
+  shelves.count(held => held is some(piece) and piece.id == id)
+}
+
+spec fn none_is_greener(before: Shelves, after: Shelves) -> Bool {
+  every from in 0..slot_count {
+    every to in 0..slot_count {
+      if before[from] is some(was) and after[to] is some(now) and was.id == now.id {
+        now.kind == was.kind and now.ripeness >= was.ripeness
+      }
+    }
+  }
+}
+
+pub fn Stall.new() -> Stall { Stall { shelves: [none; slot_count], air: Air() } }
+
+pub fn Stall.buy(edit self, kind: Kind, points: Points, slot: Slot, day: Day) {
+  claim fails == (old @shelves[slot] is not none or old @cash < kind.cost)
+  claim if fails { self == old self }
+
+  if @shelves[slot] is not none { fail Refusal.slot_taken }
+  if @cash < kind.cost { fail Refusal.too_dear }
+  @shelves[slot] = Piece(@purchases.size, kind, points)
+  @purchases.push(Purchase { kind, day })
+  @cash -= kind.cost
+}
+
+// Exchanges what two slots hold. The gas stays where it was.
+pub fn Stall.swap(edit self, a: Slot, b: Slot) { @shelves.swap(a, b) }
+
+pub fn Stall.compost(edit self, slot: Slot, day: Day) -> Piece {
+  piece = @shelves[slot] else fail Refusal.slot_empty
+  @shelves[slot] = none
+  @compost_heap.push(Composted { piece, day })
+  piece
+}
+
+pub fn Stall.pass_hour(edit self, weather: Weather) {
+  // Each piece ripens at the pace for its own kind, temperature and gas, until it's rotten.
+  claim every slot in 0..slot_count {
+    is_hour_older(
+      old @shelves[slot],
+      @shelves[slot],
+      layout.temperature_at(slot, weather),
+      @air.gas[slot],
+    )
+  }
+
+  before = @shelves
+  @air = @air.after_hour(slot => {
+    if before[slot] is some(piece) {
+      piece.gas_output(layout.temperature_at(slot, weather))
+    } else {
+      0
+    }
+  })
+
+  @shelves = ripened(before, @air, weather)
+}
+
+fn ripened(before: Shelves, around: Air, weather: Weather) -> Shelves {
+  claim every slot in 0..slot_count {
+    is_hour_older(
+      before[slot],
+      result[slot],
+      layout.temperature_at(slot, weather),
+      around.gas[slot],
+    )
+  }
+
+  claim every id: Int { copies_on(result, id) == copies_on(before, id) }
+
+  var after = before
+  for slot in 0..slot_count {
+    invariant every done in 0..slot {
+      is_hour_older(
+        before[done],
+        after[done],
+        layout.temperature_at(done, weather),
+        around.gas[done],
+      )
+    }
+
+    invariant every left in slot..slot_count { after[left] == before[left] }
+    invariant every id: Int { copies_on(after, id) == copies_on(before, id) }
+
+    piece = before[slot] else continue
+    after[slot] = piece.ripened(layout.temperature_at(slot, weather), around.gas[slot])
+  }
+
+  after
+}
+
+spec fn is_hour_older(before: Piece?, after: Piece?, temperature: Celsius, gas: Gas) -> Bool {
+  was = before else return after is none
+  after is some(now)
+    and now.id == was.id
+    and now.kind == was.kind
+    and now.ripeness
+      == min(was.ripeness + fruit.pace(was.kind, temperature, gas), fruit.fully_rotten)
+}

@@ -1,0 +1,53 @@
+fn stall_with(pieces: [(Slot, Kind, Points)]) -> Stall {
+  var stall = Stall()
+  for (slot, kind, points) in pieces { stall.buy(kind, points, slot, 0) }
+  stall
+}
+
+fn after_days(days: Int, pieces: [(Slot, Kind, Points)]) -> Stall {
+  var stall = stall_with(pieces)
+  for _ in 0..days * 24 { stall.pass_hour(20) }
+  stall
+}
+
+fn Stall.piece_at(self, slot: Slot) -> Piece { @shelves[slot] else panic("the slot is empty") }
+
+test "buying needs a free slot and the money" {
+  var stall = stall_with([(0, :avocado, 5)])
+  expect stall.cash == 36
+  expect stall.buy(:lemon, 5, 0, 0) fails :slot_taken
+  for slot in 1..10 { stall.buy(:avocado, 5, slot, 0) }
+  expect stall.cash == 0
+  expect stall.buy(:lemon, 5, 10, 0) fails :too_dear
+}
+
+test "pieces can be moved, exchanged and composted" {
+  var stall = stall_with([(0, :kiwi, 5), (1, :peach, 50)])
+  stall.swap(0, 1)
+  stall.swap(1, 23)
+  expect stall.piece_at(0).kind == :peach
+  expect stall.compost(1, 2) fails :slot_empty
+  kiwi = stall.compost(23, 2)
+  expect kiwi.kind == :kiwi and stall.compost_heap == [Composted { piece: kiwi, day: 2 }]
+}
+
+test "one spotted banana hurries a whole shelf" {
+  slot = each(1..8)
+  alone = after_days(2, [(slot, :kiwi, 5)])
+  hurried = after_days(2, [(slot, :kiwi, 5), (0, :banana, 80)])
+  expect hurried.piece_at(slot).points() > alone.piece_at(slot).points()
+}
+
+test "a hurried neighbor passes the hurry on" {
+  lemons = after_days(3, [(16, :banana, 80), (17, :lemon, 5), (19, :kiwi, 0)])
+  chain = after_days(3, [(16, :banana, 80), (17, :banana, 5), (19, :kiwi, 0)])
+  unlit = after_days(3, [(17, :banana, 5), (19, :kiwi, 0)])
+  expect chain.piece_at(17).gas_output(20) > unlit.piece_at(17).gas_output(20)
+  expect chain.piece_at(19).points() > lemons.piece_at(19).points()
+}
+
+test "the sun hurries a peach, and the cooler holds it" {
+  stall = after_days(2, [(0, :peach, 10), (7, :peach, 10), (20, :peach, 10)])
+  expect stall.piece_at(0).points() > stall.piece_at(7).points() + 10
+  expect stall.piece_at(20).points() == 12
+}
