@@ -1,5 +1,5 @@
 // The stall's furniture: three shelves of eight slots, divided among seven containers.
-import ./fruit { Celsius }
+import ./fruit { Celsius, Piece }
 
 pub const rows = 3
 pub const columns = 8
@@ -7,6 +7,7 @@ pub const slot_count = rows * columns
 
 // Slots are numbered in reading order.
 pub type Slot = Int where 0 <= it < slot_count
+pub type Shelves = [Piece?; slot_count]
 
 // The day's temperature in the shade.
 pub type Weather = Int where 14 <= it <= 32

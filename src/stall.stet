@@ -2,14 +2,14 @@
 // module can change them.
 import ./air { Air }
 import ./calendar { Day }
+import ./customer { Customer }
 import ./fruit { Celsius, Gas, Kind, Piece, Points }
-import ./layout { Slot, Weather, slot_count }
+import ./layout { Shelves, Slot, Weather, slot_count }
 
 pub const opening_cash = 40
 
-pub type Shelves = [Piece?; slot_count]
-
 pub data Purchase { kind: Kind, day: Day }
+pub data Sale { piece: Piece, buyer: Text, price: u8, day: Day }
 pub data Composted { piece: Piece, day: Day }
 
 pub type Refusal = slot_taken | slot_empty | too_dear
@@ -20,11 +20,14 @@ pub type Stall {
   pub readonly cash: Int = opening_cash,
   // A piece's id is its position in this list.
   pub readonly purchases: List<Purchase> = [],
+  pub readonly sales: List<Sale> = [],
   pub readonly compost_heap: List<Composted> = [],
 }
   // Every piece that was bought is in exactly one place, and there are no other pieces.
   claim every id: Int {
-    copies_on(@shelves, id) + @compost_heap.count(entry => entry.piece.id == id)
+    copies_on(@shelves, id)
+        + @sales.count(sale => sale.piece.id == id)
+        + @compost_heap.count(entry => entry.piece.id == id)
       == if 0 <= id < @purchases.size { 1 } else { 0 }
   }
   claim every slot in 0..slot_count {
@@ -32,7 +35,10 @@ pub type Stall {
       piece.id < @purchases.size and every other in 0..slot { @shelves[other]?.id != piece.id }
     }
   }
-  claim @cash == opening_cash - @purchases.sum(purchase => Int(purchase.kind.cost))
+  claim @cash
+    == opening_cash
+      + @sales.sum(sale => Int(sale.price))
+      - @purchases.sum(purchase => Int(purchase.kind.cost))
   claim @cash >= 0
   claim every method { none_is_greener(old @shelves, @shelves) }
 
@@ -71,6 +77,42 @@ pub fn Stall.compost(edit self, slot: Slot, day: Day) -> Piece {
   @shelves[slot] = none
   @compost_heap.push(Composted { piece, day })
   piece
+}
+
+// Sells pieces until the buyer has enough or finds nothing acceptable. Returns how many were sold.
+pub fn Stall.serve(edit self, buyer: Customer, day: Day) -> Size {
+  claim result <= buyer.count and @sales.size == (old @sales).size + result
+  claim result == buyer.count or customer.none_is_on_offer(buyer.wish, @shelves)
+
+  var sold = 0
+  while sold < buyer.count {
+    invariant every slot in 0..slot_count {
+      @shelves[slot] is none or @shelves[slot] == old @shelves[slot]
+    }
+
+    if not @sell_one(buyer, day) { break }
+    sold += 1
+  }
+
+  sold
+}
+
+fn Stall.sell_one(edit self, buyer: Customer, day: Day) -> Bool {
+  claim if result {
+    any slot in 0..slot_count {
+      customer.is_best_offer(buyer.wish, old @shelves, slot)
+        and old @shelves[slot] is some(piece)
+        and @sales == old @sales + [Sale { piece, buyer: buyer.name, price: buyer.price, day }]
+    }
+  } else {
+    self == old self
+  }
+
+  slot = buyer.wish.closest(@shelves) else return false
+  piece = @shelves[slot].take() else panic("a customer chose an empty slot")
+  @sales.push(Sale { piece, buyer: buyer.name, price: buyer.price, day })
+  @cash += buyer.price
+  true
 }
 
 pub fn Stall.pass_hour(edit self, weather: Weather) {

@@ -51,3 +51,13 @@ test "the sun hurries a peach, and the cooler holds it" {
   expect stall.piece_at(0).points() > stall.piece_at(7).points() + 10
   expect stall.piece_at(20).points() == 12
 }
+
+test "a customer takes the best pieces first, and pays for as many as there are" {
+  var stall = stall_with([(0, :peach, 41), (1, :peach, 50), (2, :peach, 55), (20, :peach, 50)])
+  wish = customer.Wish { kind: :peach, target: 50, tolerance: 10 }
+  ida = Customer { name: "Ida", wish, count: 2, price: 7 }
+  expect stall.serve(ida, 0) == 2 and stall.cash == 42
+  expect stall.serve(ida, 0) == 1 and stall.cash == 49
+  expect stall.serve(ida, 0) == 0 and stall.cash == 49
+  expect stall.sales.map(sale => sale.piece.points()) == [50, 55, 41]
+}

@@ -1,0 +1,70 @@
+// What customers ask for, and how they choose.
+import ./fruit { Kind, Piece, Points }
+import ./layout { Shelves, Slot, slot_count }
+
+// A piece may be up to `tolerance` points either side of `target`.
+pub data Wish { kind: Kind, target: Points, tolerance: Points }
+
+// `price` is for each piece.
+pub data Customer { name: Text, wish: Wish, count: u8, price: u8 }
+
+pub fn Wish.distance(self, piece: Piece) -> Int { (piece.points() - @target).abs() }
+
+pub fn Wish.accepts(self, piece: Piece) -> Bool {
+  claim result
+    == (piece.kind == @kind
+      and @target - @tolerance <= piece.points() <= @target + @tolerance
+      and piece.ripeness < fruit.fully_rotten)
+
+  piece.kind == @kind and @distance(piece) <= @tolerance and piece.stage() != :rotten
+}
+
+pub spec fn is_on_offer(wish: Wish, shelves: Shelves, slot: Slot) -> Bool {
+  layout.is_on_display(slot) and shelves[slot] is some(piece) and wish.accepts(piece)
+}
+
+pub spec fn none_is_on_offer(wish: Wish, shelves: Shelves) -> Bool {
+  every slot in 0..slot_count { not is_on_offer(wish, shelves, slot) }
+}
+
+pub spec fn is_best_offer(wish: Wish, shelves: Shelves, slot: Slot) -> Bool {
+  is_on_offer(wish, shelves, slot) and every other in 0..slot_count {
+    if is_on_offer(wish, shelves, other) { gap(wish, shelves[slot]) <= gap(wish, shelves[other]) }
+  }
+}
+
+spec fn gap(wish: Wish, held: Piece?) -> Int {
+  piece = held else return 0
+  max(piece.points() - wish.target, wish.target - piece.points())
+}
+
+// Finds the closest acceptable piece on display. A tie goes to the first in reading order.
+pub fn Wish.closest(self, shelves: Shelves) -> Slot? {
+  claim if result is some(slot) {
+    is_best_offer(self, shelves, slot)
+  } else {
+    none_is_on_offer(self, shelves)
+  }
+
+  var best: Slot? = none, best_distance = 0
+  for slot in 0..slot_count {
+    invariant if best is some(chosen) {
+      is_on_offer(self, shelves, chosen) and best_distance == gap(self, shelves[chosen])
+    }
+
+    invariant every seen in 0..slot {
+      if is_on_offer(self, shelves, seen) {
+        best is not none and best_distance <= gap(self, shelves[seen])
+      }
+    }
+
+    piece = shelves[slot] else continue
+    if not layout.is_on_display(slot) or not @accepts(piece) { continue }
+    if best is none or @distance(piece) < best_distance {
+      best = slot
+      best_distance = @distance(piece)
+    }
+  }
+
+  best
+}
