@@ -14,9 +14,13 @@ pub fn Wish.accepts(self, piece: Piece) -> Bool {
   claim result
     == (piece.kind == @kind
       and @target - @tolerance <= piece.points() <= @target + @tolerance
-      and piece.ripeness < fruit.fully_rotten)
+      and piece.ripeness < fruit.fully_rotten
+      and piece.flies() < 3)
 
-  piece.kind == @kind and @distance(piece) <= @tolerance and piece.stage() != :rotten
+  piece.kind == @kind
+    and @distance(piece) <= @tolerance
+    and piece.stage() != :rotten
+    and not piece.is_flyblown()
 }
 
 pub spec fn is_on_offer(wish: Wish, shelves: Shelves, slot: Slot) -> Bool {

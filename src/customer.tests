@@ -26,3 +26,9 @@ test "nobody takes rotten fruit, however ripe they like it" {
   wish = Wish { kind: :banana, target: 95, tolerance: 10 }
   expect wish.accepts(Piece(0, :banana, 99)) and not wish.accepts(Piece(0, :banana, 100))
 }
+
+test "a third fly puts a customer off" {
+  wish = Wish { kind: :banana, target: 50, tolerance: 10 }
+  expect wish.accepts(Piece(0, :banana, 50).with_flies(299))
+  expect not wish.accepts(Piece(0, :banana, 50).with_flies(300))
+}

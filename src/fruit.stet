@@ -77,7 +77,17 @@ pub proof fn gas_never_slows(kind: Kind, temperature: Celsius, thin: Gas, thick:
   claim pace(kind, temperature, thin) <= pace(kind, temperature, thick)
 }
 
-pub type Piece { pub readonly id: Size, pub readonly kind: Kind, pub readonly ripeness: Ripeness }
+// The flies on one piece, in hundredths of a fly.
+pub type Swarm = Int where 0 <= it <= thickest_swarm
+const per_fly = 100
+const thickest_swarm = 30 * per_fly
+
+pub type Piece {
+  pub readonly id: Size,
+  pub readonly kind: Kind,
+  pub readonly ripeness: Ripeness,
+  pub readonly swarm: Swarm = 0,
+}
 
 pub fn Piece.new(id: Size, kind: Kind, points: Points) -> Piece {
   Piece { id, kind, ripeness: points * per_point }
@@ -97,4 +107,13 @@ pub fn Piece.ripened(self, temperature: Celsius, gas: Gas) -> Piece {
 // The gas that it gives off in an hour.
 pub fn Piece.gas_output(self, temperature: Celsius) -> Size {
   Int(@kind.peak_gas) * @stage().gas_percent * liveliness(temperature) / (100 * 100)
+}
+
+pub fn Piece.flies(self) -> Size { @swarm / per_fly }
+
+// Customers overlook a fly or two.
+pub fn Piece.is_flyblown(self) -> Bool { @flies() >= 3 }
+
+pub fn Piece.with_flies(self, arrivals: Size) -> Piece {
+  Piece { ..self, swarm: min(@swarm + arrivals, thickest_swarm) }
 }

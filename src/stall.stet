@@ -3,6 +3,7 @@
 import ./air { Air }
 import ./calendar { Day }
 import ./customer { Customer }
+import ./flies
 import ./fruit { Celsius, Gas, Kind, Piece, Points }
 import ./layout { Shelves, Slot, Weather, slot_count }
 
@@ -135,10 +136,10 @@ pub fn Stall.pass_hour(edit self, weather: Weather) {
     }
   })
 
-  @shelves = ripened(before, @air, weather)
+  @shelves = an_hour_older(before, @air, weather)
 }
 
-fn ripened(before: Shelves, around: Air, weather: Weather) -> Shelves {
+fn an_hour_older(before: Shelves, around: Air, weather: Weather) -> Shelves {
   claim every slot in 0..slot_count {
     is_hour_older(
       before[slot],
@@ -165,7 +166,8 @@ fn ripened(before: Shelves, around: Air, weather: Weather) -> Shelves {
     invariant every id: Int { copies_on(after, id) == copies_on(before, id) }
 
     piece = before[slot] else continue
-    after[slot] = piece.ripened(layout.temperature_at(slot, weather), around.gas[slot])
+    riper = piece.ripened(layout.temperature_at(slot, weather), around.gas[slot])
+    after[slot] = riper.with_flies(flies.arrivals(before, slot, weather))
   }
 
   after

@@ -61,3 +61,26 @@ test "a customer takes the best pieces first, and pays for as many as there are"
   expect stall.serve(ida, 0) == 0 and stall.cash == 49
   expect stall.sales.map(sale => sale.piece.points()) == [50, 55, 41]
 }
+
+test "flies breed in anything forgotten, wherever it is" {
+  slot = each(0, 8, 14, 20)
+  expect after_days(14, [(slot, each(Kind.all), 80)]).piece_at(slot).is_flyblown()
+}
+
+test "a stall with nothing overripe has no flies" {
+  stall = after_days(3, [(4, :lemon, 50), (16, :apple, 45)])
+  expect stall.piece_at(4).swarm == 0 and flies.total(stall.shelves) == 0
+}
+
+test "flies reach sweet neighbors first, and spare green or covered fruit" {
+  stall = after_days(3, [
+    (8, :lemon, 100),
+    (9, :lemon, 45),
+    (4, :lemon, 45),
+    (10, :lemon, 5),
+    (14, :lemon, 45),
+  ])
+  expect stall.piece_at(9).is_flyblown()
+  expect 0 < stall.piece_at(4).swarm < stall.piece_at(9).swarm
+  expect stall.piece_at(10).swarm == 0 and stall.piece_at(14).swarm == 0
+}

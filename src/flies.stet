@@ -1,0 +1,38 @@
+// How fruit flies breed in overripe fruit, and spread to whatever is sweet.
+import ./fruit { Piece }
+import ./layout { Shelves, Slot, Weather, container_of, slot_count }
+
+// In hundredths of a fly, which hatch each hour in overripe fruit at 20 °C.
+const hatch_rate = 5
+
+// How many hours it takes one fly to give rise to another at 20 °C: on its own piece, on one in the
+// same container, and on any other piece on display.
+const hours_to_breed = 24
+const hours_to_cross = 40
+const hours_to_roam = 160
+
+pub fn is_breeding_ground(piece: Piece) -> Bool { piece.stage() is :spotted | :rotten }
+
+fn is_sweet(piece: Piece) -> Bool { piece.stage() is not :green | :firm }
+
+// The hundredths of a fly that the piece in this slot gains in an hour.
+pub fn arrivals(shelves: Shelves, slot: Slot, weather: Weather) -> Size {
+  piece = shelves[slot] else return 0
+  if not is_sweet(piece) { return 0 }
+
+  var gained = if is_breeding_ground(piece) { hatch_rate + piece.swarm / hours_to_breed } else { 0 }
+  for other in 0..slot_count {
+    if other == slot { continue }
+    source = shelves[other] else continue
+    if container_of(other) == container_of(slot) {
+      gained += source.swarm / hours_to_cross
+    } else if layout.is_on_display(slot) {
+      gained += source.swarm / hours_to_roam
+    }
+  }
+
+  // Rounding up lets them breed in the cooler too, though slowly.
+  (gained * fruit.liveliness(layout.temperature_at(slot, weather))).ceil_div(100)
+}
+
+pub fn total(shelves: Shelves) -> Int { shelves.sum(held => held?.flies() else 0) }
