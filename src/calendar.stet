@@ -9,5 +9,8 @@ pub const season_days = weeks * days_per_week
 // All of these count from 0.
 pub type Week = Int where 0 <= it < weeks
 pub type Day = Int where 0 <= it < season_days
+pub type Hour = Int where 0 <= it < hours_per_day  // Since opening time.
 
 pub fn week_of(day: Day) -> Week { day / days_per_week }
+
+pub fn sunday_of(week: Week) -> Day { week * days_per_week }

@@ -1,0 +1,101 @@
+// What a season has in store: its weather, orders and passers-by. The seed settles all of them, so
+// nothing that the player does changes them.
+import random { Rng }
+import ./calendar { Day, Hour, Week, days_per_week }
+import ./customer { Customer, Wish }
+import ./fruit { Kind, Points }
+import ./layout { Weather }
+
+// `notice` is the fewest days ahead that it's ordered, which is enough to ripen it from green.
+pub table Dish | title: Str     | kind: Kind | target: Points | notice: u8 {
+  fritters     | "fritters"     | :banana    | 30             | 2
+  lunchboxes   | "lunchboxes"   | :banana    | 50             | 3
+  bread        | "banana bread" | :banana    | 82             | 5
+  slaw         | "slaw"         | :apple     | 30             | 3
+  pie          | "a pie"        | :apple     | 50             | 5
+  pickles      | "pickling"     | :peach     | 35             | 2
+  picnic       | "a picnic"     | :peach     | 52             | 2
+  jam          | "jam"          | :peach     | 72             | 4
+  sushi        | "sushi"        | :avocado   | 45             | 4
+  guacamole    | "guacamole"    | :avocado   | 68             | 5
+  pavlova      | "a pavlova"    | :kiwi      | 45             | 4
+  sorbet       | "sorbet"       | :kiwi      | 65             | 5
+  marmalade    | "marmalade"    | :lemon     | 32             | 3
+  lemonade     | "lemonade"     | :lemon     | 55             | 6
+}
+
+// Its customer comes at opening time on `day`.
+pub data Order { customer: Customer, dish: Dish, day: Day }
+pub data PasserBy { customer: Customer, day: Day, hour: Hour }
+
+// `orders` are in the order that their customers come.
+pub data Season {
+  weather: [Weather; calendar.season_days],
+  orders: List<Order> = [],
+  passers_by: List<PasserBy> = [],
+}
+
+// `weekdays` has an entry for each order, where 6 is Saturday.
+data WeekPlan { warmth: Weather, tolerance: Points, most_pieces: u8, weekdays: List<u8> }
+
+const plans = [
+  WeekPlan { warmth: 22, tolerance: 10, most_pieces: 2, weekdays: [2, 3, 4, 5, 6, 6] },
+  WeekPlan { warmth: 23, tolerance: 8, most_pieces: 2, weekdays: [2, 3, 3, 4, 5, 6, 6, 6] },
+  WeekPlan { warmth: 24, tolerance: 7, most_pieces: 3, weekdays: [2, 3, 3, 4, 4, 5, 6, 6, 6, 6] },
+  WeekPlan {
+    warmth: 26,
+    tolerance: 6,
+    most_pieces: 3,
+    weekdays: [2, 2, 3, 3, 4, 4, 5, 5, 6, 6, 6, 6],
+  },
+]
+
+const weather_swing = 2
+const order_premium = 2
+const passing_hours: [Hour; 3] = [3, 6, 9]
+
+const neighbors = [
+  "Ida", "Omar", "Bea", "Kenji", "Lucia", "Theo", "Priya", "Walt", "Noor", "Sven", "Mabel", "Kofi",
+  "Rosa", "Yuri", "Edith", "Jun",
+]
+
+pub fn Season.new(edit rng: Rng) -> Season {
+  var season = Season { weather: [plans[0].warmth; calendar.season_days] }
+  for day in 0..calendar.season_days {
+    season.weather[day] =
+      plans[calendar.week_of(day)].warmth + rng.between(-weather_swing, weather_swing)
+    for hour in passing_hours {
+      season.passers_by.push(PasserBy { customer: draw_passer_by(edit rng), day, hour })
+    }
+  }
+
+  for week in 0..calendar.weeks { season.orders.append(draw_orders(edit rng, week)) }
+  season
+}
+
+fn draw_passer_by(edit rng: Rng) -> Customer {
+  kind = Kind.all[rng.below(Kind.all.size)]
+  wish = Wish { kind, target: 60, tolerance: 20 }
+  Customer { name: "A passer-by", wish, count: 1, price: kind.price }
+}
+
+fn draw_orders(edit rng: Rng, week: Week) -> List<Order> {
+  plan = plans[week]
+  names = rng.sample(neighbors, plan.weekdays.size)
+  var orders = List<Order>()
+  for index, weekday in plan.weekdays {
+    dishes =
+      Dish.all.filter(dish => dish.notice <= weekday and orders.all(order => order.dish != dish))
+    dish = rng.choice(dishes) else panic("a week's plan has more orders than there are dishes")
+    buyer = Customer {
+      name: names[index],
+      wish: Wish { kind: dish.kind, target: dish.target, tolerance: plan.tolerance },
+      count: u8(rng.between(1, plan.most_pieces)),
+      price: dish.kind.price + order_premium,
+    }
+
+    orders.push(Order { customer: buyer, dish, day: calendar.sunday_of(week) + weekday })
+  }
+
+  orders
+}
