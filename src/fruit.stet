@@ -34,8 +34,8 @@ const half_effect = 20 * per_ppm
 
 // `gas_percent` is the share of its kind's peak that a piece gives off.
 pub table Stage | gas_percent: u8 {
-  green         | 5
-  firm          | 20
+  green         | 15
+  firm          | 30
   ripe          | 50
   soft          | 75
   spotted       | 100

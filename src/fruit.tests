@@ -29,7 +29,7 @@ test "a stage is twenty points wide" {
 }
 
 test "only some fruits give off gas, and most of it when they're spotted" {
-  expect Piece(0, :banana, 10).gas_output(20) == 35
+  expect Piece(0, :banana, 10).gas_output(20) == 105
   expect Piece(0, :banana, 85).gas_output(20) == 700
   expect Piece(0, :lemon, 85).gas_output(20) == 0
 }

@@ -12,14 +12,14 @@ pub type Shelves = [Piece?; slot_count]
 // The day's temperature in the shade.
 pub type Weather = Int where 14 <= it <= 32
 
-const sun_warmth = 5
+const sun_warmth = 4
 const cooler_temperature = 7
 
 // `leak` is the percentage of its gas that escapes in an hour.
 pub table Form | is_on_display: Bool | leak: u8 {
-  tray         | true                | 9
+  tray         | true                | 12
   bowl         | true                | 8
-  bag          | false               | 6
+  bag          | false               | 5
   cooler       | false               | 6
 }
 
@@ -68,6 +68,6 @@ pub fn are_adjacent(a: Slot, b: Slot) -> Bool {
   (a / columns - b / columns).abs() + (a % columns - b % columns).abs() == 1
 }
 
-expect [0, 4, 16, 20].map(slot => temperature_at(slot, 22)) == [27, 22, 22, 7]
+expect [0, 4, 16, 20].map(slot => temperature_at(slot, 22)) == [26, 22, 22, 7]
 expect are_adjacent(3, 4) and are_adjacent(3, 11)
 expect not are_adjacent(7, 8) and not are_adjacent(3, 3) and not are_adjacent(3, 12)

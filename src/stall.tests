@@ -84,3 +84,9 @@ test "flies reach sweet neighbors first, and spare green or covered fruit" {
   expect 0 < stall.piece_at(4).swarm < stall.piece_at(9).swarm
   expect stall.piece_at(10).swarm == 0 and stall.piece_at(14).swarm == 0
 }
+
+test "a kiwi or an avocado does better in a bag with a banana than in the sun with one" {
+  kind = each(Kind.kiwi, Kind.avocado)
+  stall = after_days(3, [(0, kind, 5), (1, :banana, 5), (14, kind, 5), (15, :banana, 5)])
+  expect stall.piece_at(14).ripeness > stall.piece_at(0).ripeness
+}
