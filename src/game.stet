@@ -1,0 +1,133 @@
+// A season at the stall: the clock, the customers that it brings, and how it ends.
+import random { Rng }
+import ./calendar { Day, Hour, Week }
+import ./fruit { Kind, Piece, Points }
+import ./layout { Shelves, Slot, Weather }
+import ./season { Order, Season }
+import ./stall { Stall }
+
+pub const most_goodwill = 10
+pub type Goodwill = Int where 0 <= it <= most_goodwill
+
+// How green the wholesaler's fruit is.
+const greenest = 4
+const least_green = 12
+
+// The first Sunday starts with a chain reaction already under way. It's paid for from the till.
+const opening_stock: [(Slot, Kind, Points); 5] = [
+  (4, :banana, 8),
+  (5, :banana, 80),
+  (6, :avocado, 10),
+  (7, :kiwi, 6),
+  (8, :apple, 35),
+]
+
+pub data Visit { order: Order, sold: Size }
+pub type Ending = season_over | goodwill_gone
+
+pub type Event = visit(Visit) | passing_sale(Kind) | rotted(Slot, Piece) | flyblown(Slot, Piece)
+
+pub type Game {
+  pub readonly season: Season,
+  pub readonly stall: Stall,
+  pub readonly day: Day = 0,
+  pub readonly hour: Hour = 0,
+  pub readonly goodwill: Goodwill = 7,
+  pub readonly visits: List<Visit> = [],
+  pub readonly ending: Ending? = none,
+  wholesaler: Rng,
+}
+
+pub fn Visit.is_disappointment(self) -> Bool { @sold < @order.customer.count }
+
+pub fn Visit.goodwill_change(self) -> Int {
+  if not @is_disappointment() { 1 } else if @sold > 0 { -1 } else { -2 }
+}
+
+pub fn Game.new(seed: Int) -> Game {
+  var rng = random.new(seed), shop = Stall()
+  for (slot, kind, points) in opening_stock {
+    shop.buy(kind, points, slot, 0) catch _ { panic("the opening stock doesn't fit the stall") }
+  }
+
+  Game { season: Season(edit rng), stall: shop, wholesaler: rng }
+}
+
+pub fn Game.week(self) -> Week { calendar.week_of(@day) }
+
+pub fn Game.weather(self) -> Weather { @season.weather[@day] }
+
+// This week's orders whose customers haven't come yet.
+pub fn Game.open_orders(self) -> List<Order> {
+  @season.orders[@visits.size..].filter(order => calendar.week_of(order.day) == @week())
+}
+
+pub fn Game.buy(edit self, kind: Kind, slot: Slot) {
+  @stall.buy(kind, @wholesaler.between(greenest, least_green), slot, @day)
+}
+
+pub fn Game.swap(edit self, a: Slot, b: Slot) { @stall.swap(a, b) }
+
+pub fn Game.compost(edit self, slot: Slot) -> Piece { @stall.compost(slot, @day) }
+
+// Customers come at the start of the hour, so they find the fruit as the player last saw it.
+pub fn Game.pass_hour(edit self) -> List<Event> {
+  require @ending is none
+
+  var events = @serve_orders()
+  events.append(@serve_passers_by())
+  before = @stall.shelves
+  @stall.pass_hour(@weather())
+  events.append(spoilage(before, @stall.shelves))
+  @advance_clock()
+  events
+}
+
+fn Game.serve_orders(edit self) -> List<Event> {
+  var events = List<Event>(), change = 0
+  for order in @open_orders().filter(order => order.day == @day) {
+    visit = Visit { order, sold: @stall.serve(order.customer, @day) }
+    change += visit.goodwill_change()
+    @visits.push(visit)
+    events.push(:visit(visit))
+  }
+
+  // A morning is judged as a whole, so it doesn't matter who was first in line.
+  @goodwill = (@goodwill + change).clamp(0, most_goodwill)
+  events
+}
+
+fn Game.serve_passers_by(edit self) -> List<Event> {
+  var events = List<Event>()
+  for passer in @season.passers_by {
+    if passer.day != @day or passer.hour != @hour { continue }
+    if @stall.serve(passer.customer, @day) > 0 {
+      events.push(:passing_sale(passer.customer.wish.kind))
+    }
+  }
+
+  events
+}
+
+fn spoilage(before: Shelves, after: Shelves) -> List<Event> {
+  var events = List<Event>()
+  for slot in 0..layout.slot_count {
+    (some(was), some(now)) = (before[slot], after[slot]) else continue
+    if now.stage() == :rotten and was.stage() != :rotten { events.push(:rotted(slot, now)) }
+    if now.is_flyblown() and not was.is_flyblown() { events.push(:flyblown(slot, now)) }
+  }
+
+  events
+}
+
+fn Game.advance_clock(edit self) {
+  if @goodwill == 0 {
+    @ending = :goodwill_gone
+  } else if @hour + 1 < calendar.hours_per_day {
+    @hour += 1
+  } else if @day + 1 < calendar.season_days {
+    (@day, @hour) = (@day + 1, 0)
+  } else {
+    @ending = :season_over
+  }
+}
