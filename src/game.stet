@@ -50,7 +50,12 @@ pub fn Game.new(seed: Int) -> Game {
     shop.buy(kind, points, slot, 0) catch _ { panic("the opening stock doesn't fit the stall") }
   }
 
-  Game { season: Season(edit rng), stall: shop, wholesaler: rng }
+  ahead = Season(edit rng)
+  Game.start(ahead, shop, rng)
+}
+
+pub fn Game.start(take ahead: Season, take shop: Stall, wholesaler: Rng) -> Game {
+  Game { season: ahead, stall: shop, wholesaler }
 }
 
 pub fn Game.week(self) -> Week { calendar.week_of(@day) }

@@ -1,32 +1,5 @@
-import ./customer { Customer, Wish }
+import ./setups { game_with, pass_hours, wanting_peaches }
 import ./season { PasserBy }
-
-fn wanting_peaches(count: u8) -> Customer {
-  Customer { name: "Ida", wish: Wish { kind: :peach, target: 50, tolerance: 10 }, count, price: 7 }
-}
-
-// Each order is a day and a number of peaches.
-fn game_with(peaches: [(Slot, Points)], orders: [(Day, u8)]) -> Game {
-  var game = Game(1)
-  game.stall = Stall()
-  for (slot, points) in peaches { game.stall.buy(:peach, points, slot, 0) }
-  game.season = Season {
-    weather: [20; calendar.season_days],
-    orders: orders.map(((day, count)) => Order {
-      customer: wanting_peaches(count),
-      dish: :picnic,
-      day,
-    }),
-  }
-
-  game
-}
-
-fn Game.pass_hours(edit self, hours: Int) -> List<Event> {
-  var events = List<Event>()
-  for _ in 0..hours { events.append(@pass_hour()) }
-  events
-}
 
 test "the wholesaler's fruit is green" (seed: Int, kind: Kind) {
   var game = Game(seed)
@@ -36,16 +9,16 @@ test "the wholesaler's fruit is green" (seed: Int, kind: Kind) {
 
 test "a customer comes once, on the day, and finds the fruit as it was at opening time" {
   var game = game_with([(4, 48)], [(1, 1)])
-  expect game.pass_hours(24).is_empty() and game.stall.shelves[4]?.points() == 60
-  expect game.pass_hours(1) is [:visit(Visit { sold: 1, .. })]
-  expect game.pass_hours(48).is_empty() and game.open_orders().is_empty()
+  expect pass_hours(edit game, 24).is_empty() and game.stall.shelves[4]?.points() == 60
+  expect pass_hours(edit game, 1) is [:visit(Visit { sold: 1, .. })]
+  expect pass_hours(edit game, 48).is_empty() and game.open_orders().is_empty()
 }
 
 test "a filled order earns goodwill, a short one costs some, and an empty one costs more" {
   (on_display, goodwill) = each((2, 8), (1, 6), (0, 5))
   peaches: List<(Slot, Points)> = [(4, 50), (5, 50)]
   var game = game_with(peaches[..on_display], [(0, 2)])
-  _ = game.pass_hours(1)
+  _ = pass_hours(edit game, 1)
   expect game.goodwill == goodwill
 }
 
@@ -53,27 +26,27 @@ test "a passer-by buys from the display, and doesn't mind finding nothing" {
   var game = game_with([(4, 50), (14, 50)], [])
   game.season.passers_by =
     [3, 6].map(hour => PasserBy { customer: wanting_peaches(1), day: 0, hour })
-  expect game.pass_hours(3).is_empty()
-  expect game.pass_hours(21) == [:passing_sale(:peach)] and game.goodwill == 7
+  expect pass_hours(edit game, 3).is_empty()
+  expect pass_hours(edit game, 21) == [:passing_sale(:peach)] and game.goodwill == 7
 }
 
 test "rot and flies are each reported once" {
   var game = game_with([(4, 95)], [])
-  expect game.pass_hours(100) is [:rotted(4, _), :flyblown(4, _)]
+  expect pass_hours(edit game, 100) is [:rotted(4, _), :flyblown(4, _)]
 }
 
 test "the stall shuts when its goodwill is gone" {
   var game = game_with([], [(0, 1), (0, 1), (0, 1), (1, 1)])
-  _ = game.pass_hours(24)
+  _ = pass_hours(edit game, 24)
   expect game.goodwill == 1 and game.ending is none
-  _ = game.pass_hours(1)
+  _ = pass_hours(edit game, 1)
   expect game.ending == :goodwill_gone
 }
 
 test "the season ends after its fourth Saturday" {
   var game = game_with([], [])
-  _ = game.pass_hours(28 * 24 - 1)
+  _ = pass_hours(edit game, 28 * 24 - 1)
   expect game.ending is none
-  _ = game.pass_hours(1)
+  _ = pass_hours(edit game, 1)
   expect game.ending == :season_over and game.week() == 3
 }

@@ -1,0 +1,45 @@
+import ./layout { Slot }
+import ./setups { game_with, pass_hours }
+
+type Step = buy(Kind, Slot) | swap(Slot, Slot) | compost(Slot) | wait(u8)
+
+fn play(edit played: Game, step: Step) {
+  match step {
+    :buy(kind, slot) => played.buy(kind, slot)
+    :swap(a, b) => played.swap(a, b)
+    :compost(slot) => _ = played.compost(slot)
+    :wait(hours) => for _ in 0..hours {
+      if played.ending is none { _ = played.pass_hour() }
+    }
+  }
+}
+
+test "the books agree with the shelves, the till and the visits" (seed: Int, steps: List<Step>) {
+  var played = Game(seed)
+  for step in steps {
+    play(edit played, step) catch _ {}  // A refusal mustn't upset the books either.
+  }
+
+  pages = List.filled_by(played.week() + 1, week => Books(played, week))
+  expect played.stall.cash == 40 + pages.sum(page => page.takings() - page.spending())
+  expect pages.flat_map(page => page.sales) == played.stall.sales
+  expect pages.flat_map(page => page.compost) == played.stall.compost_heap
+  expect pages.flat_map(page => page.disappointments)
+    == played.visits.filter(visit => visit.sold != visit.order.customer.count)
+  for kind in Kind.all {
+    expect Tally(played, played.week(), kind).in_stock()
+      == played.stall.shelves.count(held => held?.kind == kind)
+  }
+}
+
+test "Saturday night belongs to the old week, and Sunday morning to the new one" {
+  var played = game_with([], [(6, 1), (7, 2)])
+  _ = pass_hours(edit played, 7 * 24 - 1)
+  played.buy(:lemon, 20)
+  _ = pass_hours(edit played, 2)
+  _ = played.compost(20)
+  expect Tally(played, 0, :lemon) == Tally { bought: 1 }
+  expect Tally(played, 1, :lemon) == Tally { carried: 1, composted: 1 }
+  expect Books(played, 0).disappointments.map(visit => visit.order.day) == [6]
+  expect Books(played, 1).disappointments.map(visit => visit.order.day) == [7]
+}

@@ -1,0 +1,35 @@
+// Small games for tests, in which every day is 20 °C and everyone wants peaches from 40 to 60.
+import random
+import ./calendar { Day }
+import ./customer { Customer, Wish }
+import ./fruit { Points }
+import ./game { Event, Game }
+import ./layout { Slot }
+import ./season { Order, Season }
+import ./stall { Stall }
+
+pub fn wanting_peaches(count: u8) -> Customer {
+  Customer { name: "Ida", wish: Wish { kind: :peach, target: 50, tolerance: 10 }, count, price: 7 }
+}
+
+// Each order is a day and a number of peaches.
+pub fn game_with(peaches: [(Slot, Points)], orders: [(Day, u8)]) -> Game {
+  var shop = Stall()
+  for (slot, points) in peaches { shop.buy(:peach, points, slot, 0) }
+  ahead = Season {
+    weather: [20; calendar.season_days],
+    orders: orders.map(((day, count)) => Order {
+      customer: wanting_peaches(count),
+      dish: :picnic,
+      day,
+    }),
+  }
+
+  Game.start(ahead, shop, random.new(1))
+}
+
+pub fn pass_hours(edit played: Game, hours: Int) -> List<Event> {
+  var events = List<Event>()
+  for _ in 0..hours { events.append(played.pass_hour()) }
+  events
+}
