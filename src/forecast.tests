@@ -1,0 +1,46 @@
+import ./fruit { Points }
+import ./layout { Slot }
+import ./setups { game_with, pass_hours }
+
+fn outlooks(peaches: [(Slot, Points)], orders: [(Day, u8)]) -> List<Outlook> {
+  Forecast(game_with(peaches, orders)).outlooks.map(((_, seen)) => seen)
+}
+
+test "it says what stands in an order's way" {
+  expect outlooks([(4, 25)], [(2, 1)]) == [:on_track]
+  expect outlooks([(20, 45)], [(2, 1)]) == [:covered]
+  expect outlooks([(4, 5)], [(2, 1)]) == [:too_green]
+  expect outlooks([(4, 50)], [(2, 1)]) == [:too_ripe]
+  expect outlooks([(4, 25)], [(2, 3)]) == [:to_buy(2)]
+  expect fault(setups.wanting_peaches(1).wish, Piece(0, :peach, 50).with_flies(300)) == :flyblown
+}
+
+test "two orders don't count on one piece" {
+  expect outlooks([(20, 45)], [(1, 1), (2, 1)]) == [:covered, :to_buy(1)]
+  expect outlooks([(4, 30)], [(1, 1), (2, 1)]) == [:on_track, :to_buy(1)]
+}
+
+test "it comes true if nothing is moved" (ripeness: [Points; 4], start: calendar.Hour) {
+  peaches: List<(Slot, Points)> = [
+    (0, ripeness[0]),
+    (5, ripeness[1]),
+    (9, ripeness[2]),
+    (16, ripeness[3]),
+  ]
+  var played = game_with(peaches, [(1, 1), (3, 2)])
+  _ = pass_hours(edit played, start)
+  forecast = Forecast(played)
+  for morning in forecast.mornings {
+    _ = pass_hours(edit played, 24 - played.hour)
+    expect played.day == morning.day and played.stall.shelves == morning.shelves
+  }
+
+  expect forecast.outlooks.map(((_, seen)) => seen != :on_track)
+    == played.visits.map(visit => visit.is_disappointment())
+}
+
+test "it stops at the end of the season" {
+  var played = game_with([], [])
+  _ = pass_hours(edit played, 25 * 24)
+  expect Forecast(played).mornings.map(morning => morning.day) == [26, 27]
+}
