@@ -1,0 +1,98 @@
+// Draws the containers and the fruit in them.
+import extra/tui { Frame, Style }
+import /src/fruit { Piece }
+import /src/game { Game }
+import /src/layout { Container, Form, Slot }
+import ./palette { Ink, Rgb }
+import ./sprite
+
+const slot_width = sprite.width + 1
+const shelf_height = sprite.height + 3  // With a rim, a tag and a base.
+pub const width = layout.columns * slot_width + 3
+pub const height = layout.rows * shelf_height
+
+// The left end, the middle and the right end of a container's rim, of its walls and of its base.
+table outline(form: Form) -> [Str; 3] {
+  :tray   => ["   ", "   ", "╘═╛"]
+  :bowl   => ["   ", "│ │", "╰─╯"]
+  :bag    => ["┌^┐", "│ │", "└─┘"]
+  :cooler => ["╔═╗", "║ ║", "╚═╝"]
+}
+
+table paint(container: Container) -> Rgb {
+  :sunny_tray            => (240, 200, 100)
+  :shady_tray            => (160, 150, 130)
+  :clay_bowl             => (210, 120, 85)
+  :blue_bowl             => (110, 140, 230)
+  :small_bag or :big_bag => (190, 155, 110)
+  :cooler                => (130, 205, 240)
+}
+
+// The column and row of the top left corner of a slot's picture.
+fn position(slot: Slot) -> (Int, Int) {
+  (column, row) = (slot % layout.columns, slot / layout.columns)
+  walls = Container.all.count(other => other.first / layout.columns == row and other.first <= slot)
+  (column * slot_width + walls, row * shelf_height + 1)
+}
+
+pub fn draw(edit frame: Frame, played: Game) {
+  draw_awning(edit frame)
+  for container in Container.all { draw_container(edit frame, container, played) }
+  for slot in 0..layout.slot_count {
+    (left, top) = position(slot)
+    held = played.stall.shelves[slot]
+    if held is some(piece) {
+      sprite.draw(edit frame, left, top, piece, palette.backdrop, played.hour)
+    }
+
+    frame.put(left, top + sprite.height, tag(held), tag_ink(held).style())
+  }
+}
+
+// Points at a slot from above, and lights up its tag.
+pub fn mark(edit frame: Frame, played: Game, slot: Slot, pointer: Str, ink: Ink) {
+  (left, top) = position(slot)
+  frame.put(left + 1, top - 1, " {pointer} ", ink.style())
+  frame.put(left, top + sprite.height, tag(played.stall.shelves[slot]), Style {
+    ..ink.style(),
+    reverse: true,
+  })
+}
+
+fn draw_awning(edit frame: Frame) {
+  for column in 0..width - 1 {
+    stripe: Rgb = if column / 2 % 2 == 0 { (200, 70, 60) } else { (235, 225, 205) }
+    frame.put(column, 0, "▀", palette.style(stripe))
+  }
+}
+
+fn draw_container(edit frame: Frame, container: Container, played: Game) {
+  (left, top) = position(container.first)
+  inside = container.size * slot_width - 1
+  style = palette.style(paint(container))
+  [rim, walls, base] = outline(container.form)
+  for row, line in [rim, walls, walls, walls, base] {
+    parts = line.char_list()
+    frame.put(left - 1, top - 1 + row, "{parts[0]}{"{parts[1]}".repeat(inside)}{parts[2]}", style)
+  }
+
+  long = " {container.title} {layout.temperature_at(container.first, played.weather())}° "
+  title = if long.char_count() <= inside { long } else { " {container.title} " }
+  frame.put(left + (inside - title.char_count()) / 2, top + shelf_height - 2, title, style)
+}
+
+fn tag(held: Piece?) -> Text {
+  piece = held else return "  ·  "
+  if piece.stage() == :rotten { return " rot " }
+  "{piece.kind.title.first_bytes(2)}{"{piece.points()}".pad_start(3)}"
+}
+
+fn tag_ink(held: Piece?) -> Ink {
+  piece = held else return :faint
+  if piece.is_flyblown() { return :bad }
+  match piece.stage() {
+    :green | :firm | :ripe | :soft => :plain
+    :spotted => :warning
+    :rotten => :bad
+  }
+}

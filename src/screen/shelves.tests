@@ -1,0 +1,24 @@
+import /src/setups { game_with, pass_hours }
+
+fn picture(played: Game) -> Text {
+  var frame = Frame((width, height))
+  draw(edit frame, played)
+  frame.text()
+}
+
+test "each container is named, and each piece is tagged in its own slot" {
+  text = picture(game_with([(0, 5), (15, 50), (23, 100)], []))
+  lines = text.lines().map(line => line.trim_end())
+  expect lines[3] == " Pe  5   ·     ·     ·      ·     ·     ·     ·"
+  expect lines[4] == "╘═══ Sunny tray 24° ════╛╘═══ Shady tray 20° ════╛"
+  expect lines[8] == "│  ·     ·     ·  ││  ·     ·     ·  ││  ·   Pe 50│"
+  expect lines[9] == "╰─ Clay bowl 20° ─╯╰─ Blue bowl 20° ─╯└ Small bag ┘"
+  expect lines[13] == "│  ·     ·     ·     ·  │║  ·     ·     ·    rot ║"
+}
+
+test "flies are drawn on their fruit" {
+  var played = game_with([(0, 90)], [])
+  expect picture(played).count("*") == 0
+  _ = pass_hours(edit played, 72)
+  expect picture(played).count("*") == 4
+}
