@@ -1,0 +1,52 @@
+// The text around the stall.
+import extra/term_ui as ui
+import extra/tui { Run }
+import /src/fruit { Kind }
+import /src/game { Game }
+import /src/news { Line, Tone }
+import ./palette { Ink, run }
+
+pub fn line(take runs: List<Run>) { ui.styled_text(runs, wraps: false) }
+
+pub fn header(played: Game) {
+  ui.row(() => {
+    line([run("Ripe by Saturday", :accent)])
+    ui.spacer()
+    line([run("${played.stall.cash} ", :accent)])
+  })
+}
+
+pub fn market(played: Game) {
+  var runs = List<Run>()
+  for index, kind in Kind.all {
+    runs.push(run("{index + 1} ", :accent))
+    runs.push(
+      run(
+        "{kind.title} ${kind.cost}  ",
+        if kind.cost <= played.stall.cash { :plain } else { :faint },
+      )
+    )
+  }
+
+  line([run("Buy ", :faint)] + runs)
+}
+
+table tone_ink(tone: Tone) -> Ink {
+  :plain => :faint
+  :good  => :good
+  :bad   => :bad
+}
+
+// Fills the rows that are left with the latest lines.
+pub fn latest(lines: [Line]) {
+  ui.with_size(
+    (_, rows) => for item in lines.last_items(rows) { line([run(item.text, tone_ink(item.tone))]) }
+  )
+}
+
+// Each hint is a key and what it does.
+pub fn keys(hints: [(Str, Str)]) {
+  var runs = List<Run>()
+  for (key, action) in hints { runs.append([run(key, :accent), run(" {action}  ", :faint)]) }
+  line(runs)
+}
