@@ -36,8 +36,8 @@ fn position(slot: Slot) -> (Int, Int) {
 }
 
 pub fn draw(edit frame: Frame, played: Game) {
-  draw_awning(edit frame)
   for container in Container.all { draw_container(edit frame, container, played) }
+  draw_awning(edit frame)
   for slot in 0..layout.slot_count {
     (left, top) = position(slot)
     held = played.stall.shelves[slot]
@@ -84,7 +84,7 @@ fn draw_container(edit frame: Frame, container: Container, played: Game) {
 fn tag(held: Piece?) -> Text {
   piece = held else return "  ·  "
   if piece.stage() == :rotten { return " rot " }
-  "{piece.kind.title.first_bytes(2)}{"{piece.points()}".pad_start(3)}"
+  "{piece.kind.title.first_bytes(3)}{piece.points().zero_pad(2)}"
 }
 
 fn tag_ink(held: Piece?) -> Ink {

@@ -9,9 +9,10 @@ fn picture(played: Game) -> Text {
 test "each container is named, and each piece is tagged in its own slot" {
   text = picture(game_with([(0, 5), (15, 50), (23, 100)], []))
   lines = text.lines().map(line => line.trim_end())
-  expect lines[3] == " Pe  5   ·     ·     ·      ·     ·     ·     ·"
+  expect lines[0] == "▀".repeat(50)
+  expect lines[3] == " Pea05   ·     ·     ·      ·     ·     ·     ·"
   expect lines[4] == "╘═══ Sunny tray 24° ════╛╘═══ Shady tray 20° ════╛"
-  expect lines[8] == "│  ·     ·     ·  ││  ·     ·     ·  ││  ·   Pe 50│"
+  expect lines[8] == "│  ·     ·     ·  ││  ·     ·     ·  ││  ·   Pea50│"
   expect lines[9] == "╰─ Clay bowl 20° ─╯╰─ Blue bowl 20° ─╯└ Small bag ┘"
   expect lines[13] == "│  ·     ·     ·     ·  │║  ·     ·     ·    rot ║"
 }
