@@ -14,3 +14,11 @@ pub type Hour = Int where 0 <= it < hours_per_day  // Since opening time.
 pub fn week_of(day: Day) -> Week { day / days_per_week }
 
 pub fn sunday_of(week: Week) -> Day { week * days_per_week }
+
+const day_names = ["Sunday", "Monday", "Tuesday", "Wednesday", "Thursday", "Friday", "Saturday"]
+
+pub fn name(day: Day) -> Str { day_names[day % days_per_week] }
+
+pub fn short_name(day: Day) -> Str { name(day).first_bytes(3) }
+
+expect name(7) == "Sunday" and short_name(27) == "Sat"

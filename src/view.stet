@@ -2,7 +2,10 @@
 import extra/term_ui as ui
 import extra/tui { Key }
 import ./app { App }
+import ./forecast { Forecast }
 import ./fruit { Kind }
+import ./screen/inspector
+import ./screen/orders
 import ./screen/palette { Ink }
 import ./screen/panels
 import ./screen/shelves
@@ -33,21 +36,30 @@ fn is_typed(char: Char) -> Bool { ui.is_pressed(:char(char)) }
 fn is_either(key: Key, char: Char) -> Bool { ui.is_pressed(key) or is_typed(char) }
 
 fn stall_screen(edit app: App) {
+  ahead = Forecast(app.game)
   panels.header(app.game)
-  ui.canvas(width: :fixed(shelves.width), height: :fixed(shelves.height), (edit frame) => {
-    shelves.draw(edit frame, app.game)
-    shelves.mark(edit frame, app.game, app.cursor, "▼", :accent)
-    if app.picked is some(slot) { shelves.mark(edit frame, app.game, slot, "↑", :cold) }
+  ui.row(height: :fixed(shelves.height), gap: 1, () => {
+    stall_picture(app)
+    orders.show(app.game, ahead)
   })
 
-  panels.market(app.game)
+  inspector.show(app.game, ahead, app.cursor)
   panels.latest(app.lines)
+  panels.market(app.game)
   panels.keys([
     ("Enter", if app.picked is none { "pick up" } else { "put down" }),
     ("c", "compost"),
     ("q", "quit"),
   ])
   stall_keys(edit app)
+}
+
+fn stall_picture(app: App) {
+  ui.canvas(width: :fixed(shelves.width), height: :fixed(shelves.height), (edit frame) => {
+    shelves.draw(edit frame, app.game)
+    shelves.mark(edit frame, app.game, app.cursor, "▼", :accent)
+    if app.picked is some(slot) { shelves.mark(edit frame, app.game, slot, "↑", :cold) }
+  })
 }
 
 fn stall_keys(edit app: App) {

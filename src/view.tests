@@ -54,3 +54,19 @@ test "a small terminal gets an explanation" {
   _ = player.press("q")
   expect player.session.has_quit()
 }
+
+test "an order's outlook follows the fruit as it's moved" {
+  var player = Player(game_with([(0, 38)], [(2, 1), (6, 2)]))
+  expect player.press("").contains("Tue 1 peach   40-60 too fast")
+  screen = player.press("\rkh\r")
+  expect screen.contains("Tue 1 peach   40-60 hidden")
+  expect screen.contains("Sat 2 peach   40-60 buy 2")
+}
+
+test "the inspector shows a piece's present and its future" {
+  var player = Player(game_with([(0, 15)], [(2, 1)]))
+  screen = player.press("")
+  expect screen.contains("Peach 15, green · 24° · gas 0 ppm · on display")
+  expect screen.contains("Mon 20° 33   Tue 20° 52✓  Wed 20° sold")
+  expect player.press("kh").contains("Empty · 7° · gas 0 ppm · hidden from customers")
+}

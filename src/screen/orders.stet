@@ -1,0 +1,48 @@
+// The week's orders, each with how it went or how it's shaping up.
+import extra/term_ui as ui
+import extra/tui { Run }
+import /src/calendar
+import /src/forecast { Forecast, Outlook }
+import /src/game { Game, Visit }
+import /src/season { Order }
+import ./palette { Ink, run }
+import ./panels
+
+pub fn show(played: Game, ahead: Forecast) {
+  ui.column(width: :fill, () => {
+    panels.line([run("Orders        ripe  outlook", :faint)])
+    for visit in played.visits {
+      if calendar.week_of(visit.order.day) == played.week() {
+        row(visit.order, :faint, outcome(visit))
+      }
+    }
+
+    for (order, outlook) in ahead.outlooks {
+      row(order, if order.day == played.day { :accent } else { :plain }, advice(outlook))
+    }
+  })
+}
+
+fn row(order: Order, ink: Ink, take status: Run) {
+  wish = order.customer.wish
+  wanted = "{order.customer.count} {wish.kind.name.pad_end(7)}"
+  range = "{wish.target - wish.tolerance}-{wish.target + wish.tolerance}"
+  panels.line([run("{calendar.short_name(order.day)} {wanted} {range} ", ink), status])
+}
+
+fn outcome(visit: Visit) -> Run {
+  buyer = visit.order.customer
+  if visit.is_disappointment() { return run("✗ {visit.sold} of {buyer.count}", :bad) }
+  run("✓ ${visit.sold * buyer.price}", :good)
+}
+
+fn advice(outlook: Outlook) -> Run {
+  match outlook {
+    :on_track => run("on track", :good)
+    :covered => run("hidden", :cold)
+    :too_green => run("too slow", :warning)
+    :too_ripe => run("too fast", :warning)
+    :flyblown => run("flies", :bad)
+    :to_buy(count) => run("buy {count}")
+  }
+}
