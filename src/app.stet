@@ -9,13 +9,14 @@ pub type App {
   pub readonly cursor: Slot = 0,
   // A piece that's been picked up stays in its slot until it's put down, so it can't get lost.
   pub readonly picked: Slot? = none,
+  pub readonly is_running: Bool = false,
   pub readonly lines: List<Line> = [],
 }
 
 // More than any terminal has room to show.
 const lines_kept = 500
 
-pub fn App.new(take played: Game) -> App { App { game: played } }
+pub fn App.new(take played: Game) -> App { App { lines: [news.morning(played)], game: played } }
 
 fn App.tell(edit self, take line: Line) {
   @lines.push(line)
@@ -48,7 +49,8 @@ pub fn App.pick_or_put(edit self) {
   } else if @game.stall.shelves[@cursor] is none {
     @tell(news.refused(:slot_empty, @cursor))
   } else {
-    @picked = @cursor
+    // The clock stops, or a passer-by could buy the piece out of the player's hand.
+    (@picked, @is_running) = (@cursor, false)
   }
 }
 
@@ -59,4 +61,27 @@ pub fn App.compost(edit self) {
   slot = @picked.take() else @cursor
   piece = @game.compost(slot) catch refusal { return @tell(news.refused(refusal, slot)) }
   @tell(news.composted(piece))
+}
+
+pub fn App.run_or_pause(edit self) {
+  @put_back()
+  @is_running = not @is_running and @game.ending is none
+}
+
+// Passes an hour if the clock is running. It stops each morning, before the customers are served.
+pub fn App.tick(edit self) {
+  if not @is_running { return }
+
+  for event in @game.pass_hour() { @tell(news.about(event)) }
+  if @game.ending is not none {
+    @is_running = false
+  } else if @game.hour == 0 {
+    @is_running = false
+    @tell(news.morning(@game))
+  }
+}
+
+pub fn App.skip_to_morning(edit self) {
+  if not @is_running { @run_or_pause() }
+  while @is_running { @tick() }
 }

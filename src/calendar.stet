@@ -21,4 +21,12 @@ pub fn name(day: Day) -> Str { day_names[day % days_per_week] }
 
 pub fn short_name(day: Day) -> Str { name(day).first_bytes(3) }
 
+const opening_time = 8
+
+// The small hours are just "night", since they count as part of the day before.
+pub fn clock(hour: Hour) -> Text {
+  if opening_time + hour < hours_per_day { "{opening_time + hour}:00" } else { "night" }
+}
+
+expect clock(0) == "8:00" and clock(15) == "23:00" and clock(16) == "night"
 expect name(7) == "Sunday" and short_name(27) == "Sat"

@@ -1,9 +1,11 @@
 // What happens at the stall, in words.
+import ./calendar
 import ./fruit { Kind, Piece }
+import ./game { Event, Game, Visit }
 import ./layout { Slot }
 import ./stall { Refusal }
 
-pub type Tone = plain | good | bad
+pub type Tone = plain | notice | good | bad
 pub data Line { text: Text, tone: Tone = :plain }
 
 pub fn pieces(count: Int, kind: Kind) -> Text {
@@ -28,4 +30,49 @@ pub fn refused(refusal: Refusal, slot: Slot) -> Line {
   }
 
   Line { text, tone: :bad }
+}
+
+pub fn morning(played: Game) -> Line {
+  orders = played.open_orders()
+  waiting = orders.filter(order => order.day == played.day).map(order => order.customer.name)
+  agenda: Text = if played.day == calendar.sunday_of(played.week()) {
+    "This week's orders are in."
+  } else if waiting.is_empty() {
+    "No orders are due today."
+  } else {
+    "Waiting for you to open: {waiting.join(", ")}."
+  }
+
+  Line { text: "{calendar.name(played.day)} morning, {played.weather()}°. {agenda}", tone: :notice }
+}
+
+pub fn about(event: Event) -> Line {
+  match event {
+    :visit(visit) => about_visit(visit)
+    :passing_sale(kind) => Line {
+      text: "A passer-by bought {pieces(1, kind)}. +${kind.price}",
+      tone: :good,
+    }
+    :rotted(slot, piece) => Line {
+      text: "One {piece.kind.name} has rotted in {place(slot)}.",
+      tone: :bad,
+    }
+    :flyblown(slot, piece) => Line {
+      text: "Flies have ruined one {piece.kind.name} in {place(slot)}.",
+      tone: :bad,
+    }
+  }
+}
+
+pub fn about_visit(visit: Visit) -> Line {
+  buyer = visit.order.customer
+  wanted = "{pieces(buyer.count, buyer.wish.kind)} for {visit.order.dish.title}"
+  paid = "+${visit.sold * buyer.price}"
+  if not visit.is_disappointment() {
+    Line { text: "{buyer.name} took {wanted}. {paid}", tone: :good }
+  } else if visit.sold > 0 {
+    Line { text: "{buyer.name} wanted {wanted}, and found only {visit.sold}. {paid}", tone: :bad }
+  } else {
+    Line { text: "{buyer.name} wanted {wanted}, and left with nothing.", tone: :bad }
+  }
 }

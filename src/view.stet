@@ -12,6 +12,7 @@ import ./screen/shelves
 
 const screen_columns = 80
 const screen_rows = 24
+const hour_length = 120ms
 
 pub fn show(edit app: App) {
   ui.with_size((columns, rows) => {
@@ -49,8 +50,10 @@ fn stall_screen(edit app: App) {
   panels.keys([
     ("Enter", if app.picked is none { "pick up" } else { "put down" }),
     ("c", "compost"),
+    ("Space", if app.is_running { "pause" } else { "run the day" }),
     ("q", "quit"),
   ])
+  if app.is_running and ui.every("clock", hour_length) { app.tick() }
   stall_keys(edit app)
 }
 
@@ -74,5 +77,7 @@ fn stall_keys(edit app: App) {
   if ui.is_pressed(:enter) { app.pick_or_put() }
   if ui.is_pressed(:escape) { app.put_back() }
   if is_typed('c') { app.compost() }
+  if is_typed(' ') { app.run_or_pause() }
+  if is_typed('n') { app.skip_to_morning() }
   if is_typed('q') { ui.quit() }
 }

@@ -70,3 +70,42 @@ test "the inspector shows a piece's present and its future" {
   expect screen.contains("Mon 20° 33   Tue 20° 52✓  Wed 20° sold")
   expect player.press("kh").contains("Empty · 7° · gas 0 ppm · hidden from customers")
 }
+
+fn Player.wait(edit self, hours: Int) -> Text {
+  for _ in 0..hours {
+    @session.advance(hour_length)
+    _ = @press("")
+  }
+
+  @press("")
+}
+
+test "Space runs the clock, and it stops before the morning's customers are served" {
+  var player = Player(game_with([(20, 50)], [(1, 2)]))
+  expect player.wait(5).contains("Sunday 8:00")
+  _ = player.press(" ")
+  expect player.wait(3).contains("Sunday 11:00")
+  _ = player.press(" ")
+  expect player.wait(3).contains("Sunday 11:00")
+  _ = player.press(" ")
+  screen = player.wait(50)
+  expect screen.contains("Monday 8:00") and screen.contains("Waiting for you to open: Ida.")
+}
+
+test "fruit that's held in the cooler has to be put out on the morning" {
+  var player = Player(game_with([(20, 50), (21, 50)], [(1, 1), (2, 1), (3, 2)]))
+  expect player.press("n").contains("Mon 1 peach   40-60 put out!")
+  expect player.press("n").contains("Ida wanted 1 peach for a picnic, and left with nothing.")
+  expect player.press("kllll\rj\rn").contains("Ida took 1 peach for a picnic. +$7")
+  screen = player.press("kl\rj\rn")
+  expect screen.contains("Ida wanted 2 peaches for a picnic, and found only 1. +$7")
+  expect screen.contains("✗ 0 of 1") and screen.contains("✓ $7") and screen.contains("♥♥♥♥♥·····")
+}
+
+test "time never passes with a piece in hand" {
+  var player = Player(game_with([(0, 50)], []))
+  _ = player.press(" \r")
+  expect player.wait(3).contains("Sunday 8:00")
+  _ = player.press(each(" ", "n"))
+  expect player.app.picked is none
+}

@@ -18,7 +18,8 @@ pub fn show(played: Game, ahead: Forecast) {
     }
 
     for (order, outlook) in ahead.outlooks {
-      row(order, if order.day == played.day { :accent } else { :plain }, advice(outlook))
+      is_due = order.day == played.day
+      row(order, if is_due { :accent } else { :plain }, advice(outlook, is_due))
     }
   })
 }
@@ -36,9 +37,10 @@ fn outcome(visit: Visit) -> Run {
   run("✓ ${visit.sold * buyer.price}", :good)
 }
 
-fn advice(outlook: Outlook) -> Run {
+fn advice(outlook: Outlook, is_due: Bool) -> Run {
   match outlook {
     :on_track => run("on track", :good)
+    :covered if is_due => run("put out!", :bad)
     :covered => run("hidden", :cold)
     :too_green => run("too slow", :warning)
     :too_ripe => run("too fast", :warning)

@@ -1,6 +1,8 @@
 // The text around the stall.
 import extra/term_ui as ui
 import extra/tui { Run }
+import /src/calendar
+import /src/flies
 import /src/fruit { Kind }
 import /src/game { Game }
 import /src/news { Line, Tone }
@@ -10,9 +12,16 @@ pub fn line(take runs: List<Run>) { ui.styled_text(runs, wraps: false) }
 
 pub fn header(played: Game) {
   ui.row(() => {
-    line([run("Ripe by Saturday", :accent)])
+    date = "Week {played.week() + 1}/{calendar.weeks}  {calendar.name(played.day)}"
+    line([run("Ripe by Saturday  ", :accent), run("{date} {calendar.clock(played.hour)}")])
     ui.spacer()
-    line([run("${played.stall.cash} ", :accent)])
+    swarm = flies.total(played.stall.shelves)
+    if swarm > 0 { line([run("{swarm.with_noun("fly", "flies")}  ", :warning)]) }
+    line([
+      run("♥".repeat(played.goodwill), :bad),
+      run("·".repeat(game.most_goodwill - played.goodwill), :faint),
+      run("  ${played.stall.cash} ", :accent),
+    ])
   })
 }
 
@@ -32,9 +41,10 @@ pub fn market(played: Game) {
 }
 
 table tone_ink(tone: Tone) -> Ink {
-  :plain => :faint
-  :good  => :good
-  :bad   => :bad
+  :plain  => :faint
+  :notice => :plain
+  :good   => :good
+  :bad    => :bad
 }
 
 // Fills the rows that are left with the latest lines.
