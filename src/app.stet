@@ -10,6 +10,7 @@ pub type App {
   // A piece that's been picked up stays in its slot until it's put down, so it can't get lost.
   pub readonly picked: Slot? = none,
   pub readonly is_running: Bool = false,
+  pub shows_gas: Bool = false,
   pub readonly lines: List<Line> = [],
 }
 

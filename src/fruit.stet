@@ -55,7 +55,7 @@ pub table stage_at(points: Points) -> Stage {
 pub fn liveliness(temperature: Celsius) -> Int { temperature * temperature / 4 }
 
 // The pace in this much gas, as a percentage of the pace in clean air.
-fn gas_effect(kind: Kind, gas: Gas) -> Int {
+pub fn gas_effect(kind: Kind, gas: Gas) -> Int {
   100 + Int(kind.sensitivity) * gas / (gas + half_effect)
 }
 

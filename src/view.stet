@@ -4,6 +4,7 @@ import extra/tui { Key }
 import ./app { App }
 import ./forecast { Forecast }
 import ./fruit { Kind }
+import ./screen/haze
 import ./screen/inspector
 import ./screen/orders
 import ./screen/palette { Ink }
@@ -44,6 +45,7 @@ fn stall_screen(edit app: App) {
     orders.show(app.game, ahead)
   })
 
+  if app.shows_gas { haze.legend() }
   inspector.show(app.game, ahead, app.cursor)
   panels.latest(app.lines)
   panels.market(app.game)
@@ -51,6 +53,7 @@ fn stall_screen(edit app: App) {
     ("Enter", if app.picked is none { "pick up" } else { "put down" }),
     ("c", "compost"),
     ("Space", if app.is_running { "pause" } else { "run the day" }),
+    ("g", "gas"),
     ("q", "quit"),
   ])
   if app.is_running and ui.every("clock", hour_length) { app.tick() }
@@ -59,9 +62,11 @@ fn stall_screen(edit app: App) {
 
 fn stall_picture(app: App) {
   ui.canvas(width: :fixed(shelves.width), height: :fixed(shelves.height), (edit frame) => {
-    shelves.draw(edit frame, app.game)
-    shelves.mark(edit frame, app.game, app.cursor, "▼", :accent)
-    if app.picked is some(slot) { shelves.mark(edit frame, app.game, slot, "↑", :cold) }
+    shelves.draw(edit frame, app.game, app.shows_gas)
+    shelves.mark(edit frame, app.game, app.shows_gas, app.cursor, "▼", :accent)
+    if app.picked is some(slot) {
+      shelves.mark(edit frame, app.game, app.shows_gas, slot, "↑", :cold)
+    }
   })
 }
 
@@ -78,6 +83,7 @@ fn stall_keys(edit app: App) {
   if ui.is_pressed(:escape) { app.put_back() }
   if is_typed('c') { app.compost() }
   if is_typed(' ') { app.run_or_pause() }
+  if is_typed('g') { app.shows_gas = not app.shows_gas }
   if is_typed('n') { app.skip_to_morning() }
   if is_typed('q') { ui.quit() }
 }

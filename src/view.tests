@@ -109,3 +109,11 @@ test "time never passes with a piece in hand" {
   _ = player.press(each(" ", "n"))
   expect player.app.picked is none
 }
+
+test "g shows who gives off gas, and who is hurried by it" {
+  var player = Player(Game(1))
+  expect player.press("g").contains("~×1.0 ≋×1.0 ~×1.0  ×1.0")
+  screen = player.press("n")
+  expect screen.contains("Gas in ppm") and not screen.contains(" ×1.0")
+  expect not player.press("g").contains("×")
+}

@@ -3,6 +3,7 @@ import extra/tui { Frame, Style }
 import /src/fruit { Piece }
 import /src/game { Game }
 import /src/layout { Container, Form, Slot }
+import ./haze
 import ./palette { Ink, Rgb }
 import ./sprite
 
@@ -35,28 +36,41 @@ fn position(slot: Slot) -> (Int, Int) {
   (column * slot_width + walls, row * shelf_height + 1)
 }
 
-pub fn draw(edit frame: Frame, played: Game) {
+pub fn draw(edit frame: Frame, played: Game, shows_gas: Bool) {
   for container in Container.all { draw_container(edit frame, container, played) }
   draw_awning(edit frame)
-  for slot in 0..layout.slot_count {
-    (left, top) = position(slot)
-    held = played.stall.shelves[slot]
-    if held is some(piece) {
-      sprite.draw(edit frame, left, top, piece, palette.backdrop, played.hour)
-    }
-
-    frame.put(left, top + sprite.height, tag(held), tag_ink(held).style())
-  }
+  for slot in 0..layout.slot_count { draw_slot(edit frame, played, slot, shows_gas) }
 }
 
 // Points at a slot from above, and lights up its tag.
-pub fn mark(edit frame: Frame, played: Game, slot: Slot, pointer: Str, ink: Ink) {
+pub fn mark(edit frame: Frame, played: Game, shows_gas: Bool, slot: Slot, pointer: Str, ink: Ink) {
   (left, top) = position(slot)
   frame.put(left + 1, top - 1, " {pointer} ", ink.style())
-  frame.put(left, top + sprite.height, tag(played.stall.shelves[slot]), Style {
-    ..ink.style(),
-    reverse: true,
-  })
+  lit = Style { ..ink.style(), reverse: true }
+  frame.put(left, top + sprite.height, tag(played, slot, shows_gas), lit)
+}
+
+fn draw_slot(edit frame: Frame, played: Game, slot: Slot, shows_gas: Bool) {
+  (left, top) = position(slot)
+  behind = if shows_gas { haze.tint(played.stall.air.gas[slot]) } else { palette.backdrop }
+  container = layout.container_of(slot)
+  is_at_wall = slot + 1 == container.first + container.size
+  blank = " ".repeat(if is_at_wall { sprite.width } else { slot_width })
+  for row in 0..=sprite.height {
+    frame.put(left, top + row, blank, palette.style(behind, behind))
+  }
+
+  held = played.stall.shelves[slot]
+  if held is some(piece) {
+    sprite.draw(edit frame, left, top, piece, behind, played.hour)
+  }
+
+  frame.put(
+    left,
+    top + sprite.height,
+    tag(played, slot, shows_gas),
+    palette.style(tag_ink(held).rgb, behind),
+  )
 }
 
 fn draw_awning(edit frame: Frame) {
@@ -81,8 +95,9 @@ fn draw_container(edit frame: Frame, container: Container, played: Game) {
   frame.put(left + (inside - title.char_count()) / 2, top + shelf_height - 2, title, style)
 }
 
-fn tag(held: Piece?) -> Text {
-  piece = held else return "  ·  "
+fn tag(played: Game, slot: Slot, shows_gas: Bool) -> Text {
+  if shows_gas { return haze.tag(played, slot) }
+  piece = played.stall.shelves[slot] else return "  ·  "
   if piece.stage() == :rotten { return " rot " }
   "{piece.kind.title.first_bytes(3)}{piece.points().zero_pad(2)}"
 }

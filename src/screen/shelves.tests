@@ -2,7 +2,7 @@ import /src/setups { game_with, pass_hours }
 
 fn picture(played: Game) -> Text {
   var frame = Frame((width, height))
-  draw(edit frame, played)
+  draw(edit frame, played, shows_gas: false)
   frame.text()
 }
 
