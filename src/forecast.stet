@@ -1,59 +1,75 @@
 // What the coming days hold if nothing is moved. It runs a copy of the real stall, so it's exact,
-// except that it knows nothing of passers-by or of next week's orders.
-import ./calendar { Day }
+// except that it knows nothing of next week's orders.
+import ./calendar { Day, Hour }
 import ./customer { Wish }
 import ./fruit { Piece }
 import ./game { Game }
 import ./layout { Shelves }
-import ./season { Order }
+import ./season { Order, Season }
+import ./stall { Stall }
 
 const days_ahead = 6
 
 // What stands between an order and a happy customer. `covered` means that the right fruit will be
-// there, but in a bag or the cooler.
-pub type Outlook = on_track | covered | too_green | too_ripe | flyblown | to_buy(Int)
+// there, but in a bag or the cooler, and `poached` that a passer-by will get to it first.
+pub type Outlook = on_track | covered | poached | too_green | too_ripe | flyblown | to_buy(Int)
 
 // The shelves at opening time, before any customer.
 pub data Morning { day: Day, shelves: Shelves }
 
 pub data Forecast { mornings: List<Morning> = [], outlooks: List<(Order, Outlook)> = [] }
 
+// `poached` are the pieces that passers-by will buy. `set_aside` has the ids of those that earlier
+// orders are counting on, so that two orders never count on the same one.
+type Rehearsal { shop: Stall, poached: List<Piece> = [], set_aside: Set<Size> = Set() }
+
 pub fn Forecast.new(played: Game) -> Forecast {
-  var forecast = Forecast {}, shop = copy played.stall, set_aside = Set<Size>()
+  var forecast = Forecast {}, rehearsal = Rehearsal { shop: played.stall }
   orders = played.open_orders()
   for day in played.day..min(played.day + days_ahead + 1, calendar.season_days) {
     if day > played.day {
-      forecast.mornings.push(Morning { day, shelves: shop.shelves })
+      forecast.mornings.push(Morning { day, shelves: rehearsal.shop.shelves })
     }
 
     for order in orders.filter(order => order.day == day) {
-      missing = order.customer.count - shop.serve(order.customer, day)
-      forecast.outlooks.push(
-        (order, outlook(order.customer.wish, missing, shop.shelves, edit set_aside))
-      )
+      forecast.outlooks.push((order, rehearsal.serve(order)))
     }
 
     first_hour = if day == played.day { played.hour } else { 0 }
-    for _ in first_hour..calendar.hours_per_day { shop.pass_hour(played.season.weather[day]) }
+    for hour in first_hour..calendar.hours_per_day { rehearsal.pass_hour(played.season, day, hour) }
   }
 
   forecast
 }
 
-// Explains why a customer would leave `missing` pieces short. `set_aside` has the ids of the pieces
-// that earlier orders are counting on, so that two orders never count on the same one.
-fn outlook(wish: Wish, missing: Size, shelves: Shelves, edit set_aside: Set<Size>) -> Outlook {
+fn Rehearsal.pass_hour(edit self, ahead: Season, day: Day, hour: Hour) {
+  if ahead.passing_at(day, hour) is some(passer) {
+    sold = @shop.serve(passer, day)
+    for sale in @shop.sales.last_items(sold) { @poached.push(sale.piece) }
+  }
+
+  @shop.pass_hour(ahead.weather[day])
+}
+
+fn Rehearsal.serve(edit self, order: Order) -> Outlook {
+  wish = order.customer.wish
+  missing = order.customer.count - @shop.serve(order.customer, order.day)
   if missing == 0 { return :on_track }
 
-  spare = shelves
-    .filter_map(held => held)
-    .filter(piece => piece.kind == wish.kind and not set_aside.has(piece.id))
-  ranked = spare.sorted_by(piece => (not wish.accepts(piece), wish.distance(piece)))
-  nearest = ranked.first_items(missing)
-  for piece in nearest { set_aside.add(piece.id) }
-
-  if nearest.size < missing { return :to_buy(missing - nearest.size) }
+  nearest = @count_on(missing, @shop.shelves.filter_map(held => held), wish)
+  lost = @count_on(missing - nearest.size, @poached, wish)
+  if nearest.size + lost.size < missing { return :to_buy(missing - nearest.size - lost.size) }
+  if not lost.is_empty() { return :poached }
   fault(wish, nearest.first_where(piece => not wish.accepts(piece)) else return :covered)
+}
+
+// Sets aside up to `count` of the pieces that come nearest to the wish, and returns them.
+fn Rehearsal.count_on(edit self, count: Size, pieces: [Piece], wish: Wish) -> List<Piece> {
+  var spare = pieces.filter(piece => piece.kind == wish.kind and not @set_aside.has(piece.id))
+  spare.sort_by(piece => (not wish.accepts(piece), wish.distance(piece)))
+  spare.truncate(count)
+  for piece in spare { @set_aside.add(piece.id) }
+  spare
 }
 
 fn fault(wish: Wish, piece: Piece) -> Outlook {

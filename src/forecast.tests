@@ -15,6 +15,11 @@ test "it says what stands in an order's way" {
   expect fault(setups.wanting_peaches(1).wish, Piece(0, :peach, 50).with_flies(300)) == :flyblown
 }
 
+test "it warns that a passer-by will take an order's fruit, unless there's a spare" {
+  expect Forecast(game_with([(4, 42)], [(1, 1)], [0])).outlooks is [(_, :poached)]
+  expect Forecast(game_with([(4, 42), (11, 42)], [(1, 1)], [0])).outlooks is [(_, :on_track)]
+}
+
 test "two orders don't count on one piece" {
   expect outlooks([(20, 45)], [(1, 1), (2, 1)]) == [:covered, :to_buy(1)]
   expect outlooks([(4, 30)], [(1, 1), (2, 1)]) == [:on_track, :to_buy(1)]
@@ -27,7 +32,7 @@ test "it comes true if nothing is moved" (ripeness: [Points; 4], start: calendar
     (9, ripeness[2]),
     (16, ripeness[3]),
   ]
-  var played = game_with(peaches, [(1, 1), (3, 2)])
+  var played = game_with(peaches, [(1, 1), (3, 2)], passing_days: [0, 2, 4])
   _ = pass_hours(edit played, start)
   forecast = Forecast(played)
   for morning in forecast.mornings {

@@ -80,7 +80,10 @@ pub fn Game.pass_hour(edit self) -> List<Event> {
   require @ending is none
 
   var events = @serve_orders()
-  events.append(@serve_passers_by())
+  if @season.passing_at(@day, @hour) is some(passer) {
+    if @stall.serve(passer, @day) > 0 { events.push(:passing_sale(passer.wish.kind)) }
+  }
+
   before = @stall.shelves
   @stall.pass_hour(@weather())
   events.append(spoilage(before, @stall.shelves))
@@ -99,18 +102,6 @@ fn Game.serve_orders(edit self) -> List<Event> {
 
   // A morning is judged as a whole, so it doesn't matter who was first in line.
   @goodwill = (@goodwill + change).clamp(0, most_goodwill)
-  events
-}
-
-fn Game.serve_passers_by(edit self) -> List<Event> {
-  var events = List<Event>()
-  for passer in @season.passers_by {
-    if passer.day != @day or passer.hour != @hour { continue }
-    if @stall.serve(passer.customer, @day) > 0 {
-      events.push(:passing_sale(passer.customer.wish.kind))
-    }
-  }
-
   events
 }
 

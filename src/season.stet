@@ -52,6 +52,8 @@ const plans = [
 
 const weather_swing = 2
 const order_premium = 2
+pub const passing_target = 60
+pub const passing_tolerance = 20
 const passing_hours: [Hour; 3] = [3, 6, 9]
 
 const neighbors = [
@@ -73,9 +75,13 @@ pub fn Season.new(edit rng: Rng) -> Season {
   season
 }
 
+pub fn Season.passing_at(self, day: Day, hour: Hour) -> Customer? {
+  @passers_by.first_where(passer => passer.day == day and passer.hour == hour)?.customer
+}
+
 fn draw_passer_by(edit rng: Rng) -> Customer {
   kind = Kind.all[rng.below(Kind.all.size)]
-  wish = Wish { kind, target: 60, tolerance: 20 }
+  wish = Wish { kind, target: passing_target, tolerance: passing_tolerance }
   Customer { name: "A passer-by", wish, count: 1, price: kind.price }
 }
 

@@ -5,19 +5,20 @@ import ./customer { Customer, Wish }
 import ./fruit { Points }
 import ./game { Event, Game }
 import ./layout { Slot }
-import ./season { Order, Season }
+import ./season { Order, PasserBy, Season }
 import ./stall { Stall }
 
 pub fn wanting_peaches(count: u8) -> Customer {
   Customer { name: "Ida", wish: Wish { kind: :peach, target: 50, tolerance: 10 }, count, price: 7 }
 }
 
-// Each order is a day and a number of peaches.
-pub fn game_with(peaches: [(Slot, Points)], orders: [(Day, u8)]) -> Game {
+// Each order is a day and a number of peaches. Someone passes by on each of `passing_days`.
+pub fn game_with(peaches: [(Slot, Points)], orders: [(Day, u8)], passing_days: [Day] = []) -> Game {
   var shop = Stall()
   for (slot, points) in peaches { shop.buy(:peach, points, slot, 0) }
   ahead = Season {
     weather: [20; calendar.season_days],
+    passers_by: passing_days.map(day => PasserBy { customer: wanting_peaches(1), day, hour: 3 }),
     orders: orders.map(((day, count)) => Order {
       customer: wanting_peaches(count),
       dish: :picnic,

@@ -21,14 +21,30 @@ pub fn show(played: Game, ahead: Forecast) {
       is_due = order.day == played.day
       row(order, if is_due { :accent } else { :plain }, advice(outlook, is_due))
     }
+
+    ui.spacer()
+    passers_by(played)
   })
 }
+
+fn passers_by(played: Game) {
+  coming = played.season.passers_by.filter(
+    passer => passer.day == played.day and passer.hour >= played.hour
+  )
+  if coming.is_empty() { return }
+  panels.line([
+    run("Passers-by today, {range(season.passing_target, season.passing_tolerance)}:", :faint),
+  ])
+  panels.line([run(coming.map(passer => passer.customer.wish.kind.name).join(", "))])
+}
+
+fn range(target: Int, tolerance: Int) -> Text { "{target - tolerance}-{target + tolerance}" }
 
 fn row(order: Order, ink: Ink, take status: Run) {
   wish = order.customer.wish
   wanted = "{order.customer.count} {wish.kind.name.pad_end(7)}"
-  range = "{wish.target - wish.tolerance}-{wish.target + wish.tolerance}"
-  panels.line([run("{calendar.short_name(order.day)} {wanted} {range} ", ink), status])
+  ripeness = range(wish.target, wish.tolerance)
+  panels.line([run("{calendar.short_name(order.day)} {wanted} {ripeness} ", ink), status])
 }
 
 fn outcome(visit: Visit) -> Run {
@@ -42,6 +58,7 @@ fn advice(outlook: Outlook, is_due: Bool) -> Run {
     :on_track => run("on track", :good)
     :covered if is_due => run("put out!", :bad)
     :covered => run("hidden", :cold)
+    :poached => run("poached", :warning)
     :too_green => run("too slow", :warning)
     :too_ripe => run("too fast", :warning)
     :flyblown => run("flies", :bad)
