@@ -1,11 +1,15 @@
 // The state of the interface, and what the player can do to it.
+import ./calendar { Week }
 import ./fruit { Kind }
 import ./game { Game }
 import ./layout { Slot, container_of }
 import ./news { Line }
 
+pub type Page = stall | books(Week)
+
 pub type App {
   pub readonly game: Game,
+  pub readonly page: Page = :stall,
   pub readonly cursor: Slot = 0,
   // A piece that's been picked up stays in its slot until it's put down, so it can't get lost.
   pub readonly picked: Slot? = none,
@@ -73,10 +77,10 @@ pub fn App.run_or_pause(edit self) {
 pub fn App.tick(edit self) {
   if not @is_running { return }
 
+  week = @game.week()
   for event in @game.pass_hour() { @tell(news.about(event)) }
-  if @game.ending is not none {
-    @is_running = false
-  } else if @game.hour == 0 {
+  if @game.ending is not none or @game.week() != week { @open_books(week) }
+  if @game.ending is none and @game.hour == 0 {
     @is_running = false
     @tell(news.morning(@game))
   }
@@ -85,4 +89,14 @@ pub fn App.tick(edit self) {
 pub fn App.skip_to_morning(edit self) {
   if not @is_running { @run_or_pause() }
   while @is_running { @tick() }
+}
+
+// Does nothing if there's no such week, or it hasn't begun.
+pub fn App.open_books(edit self, week: Int) {
+  if 0 <= week <= @game.week() { (@page, @is_running) = (:books(week), false) }
+}
+
+// Once the game has ended, there are only the books to go back to.
+pub fn App.go_back(edit self) {
+  @page = if @game.ending is none { :stall } else { :books(@game.week()) }
 }

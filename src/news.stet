@@ -1,7 +1,7 @@
 // What happens at the stall, in words.
 import ./calendar
 import ./fruit { Kind, Piece }
-import ./game { Event, Game, Visit }
+import ./game { Ending, Event, Game, Visit }
 import ./layout { Slot }
 import ./stall { Refusal }
 
@@ -74,5 +74,21 @@ pub fn about_visit(visit: Visit) -> Line {
     Line { text: "{buyer.name} wanted {wanted}, and found only {visit.sold}. {paid}", tone: :bad }
   } else {
     Line { text: "{buyer.name} wanted {wanted}, and left with nothing.", tone: :bad }
+  }
+}
+
+table rank(orders_filled: Size) -> Str {
+  0..=23  => "Still a bit green"
+  24..=29 => "Coming along nicely"
+  30..=35 => "Pick of the bunch"
+  else    => "Top banana"
+}
+
+pub fn verdict(ending: Ending, played: Game) -> Line {
+  filled = played.visits.count(visit => not visit.is_disappointment())
+  score = "{filled} of {played.visits.size} orders filled, ${played.stall.cash} in the till"
+  match ending {
+    :season_over => Line { text: "Season over: {score}. {rank(filled)}!", tone: :good }
+    :goodwill_gone => Line { text: "Your neighbors have given up on you: {score}.", tone: :bad }
   }
 }

@@ -2,10 +2,12 @@
 import extra/term_ui as ui
 import extra/tui { Key }
 import ./app { App }
+import ./calendar { Week }
 import ./forecast { Forecast }
 import ./fruit { Kind }
 import ./screen/haze
 import ./screen/inspector
+import ./screen/ledger
 import ./screen/orders
 import ./screen/palette { Ink }
 import ./screen/panels
@@ -20,7 +22,11 @@ pub fn show(edit app: App) {
     if columns < screen_columns or rows < screen_rows { return too_small() }
     ui.row(height: :fill, style: Ink.plain.style(), () => {
       ui.spacer()
-      ui.column(width: :fixed(screen_columns), () => stall_screen(edit app))
+      ui.column(width: :fixed(screen_columns), () => match app.page {
+        :stall => stall_screen(edit app)
+        :books(week) => books_screen(edit app, week)
+      })
+
       ui.spacer()
     })
   })
@@ -54,6 +60,7 @@ fn stall_screen(edit app: App) {
     ("c", "compost"),
     ("Space", if app.is_running { "pause" } else { "run the day" }),
     ("g", "gas"),
+    ("b", "books"),
     ("q", "quit"),
   ])
   if app.is_running and ui.every("clock", hour_length) { app.tick() }
@@ -84,6 +91,20 @@ fn stall_keys(edit app: App) {
   if is_typed('c') { app.compost() }
   if is_typed(' ') { app.run_or_pause() }
   if is_typed('g') { app.shows_gas = not app.shows_gas }
+  if is_typed('b') { app.open_books(app.game.week()) }
   if is_typed('n') { app.skip_to_morning() }
+  if is_typed('q') { ui.quit() }
+}
+
+fn books_screen(edit app: App, week: Week) {
+  panels.header(app.game)
+  ledger.show(app.game, week)
+  var hints: List<(Str, Str)> = [("↑↓", "scroll"), ("←→", "other weeks"), ("q", "quit")]
+  if app.game.ending is none { hints.insert(0, ("Enter", "back to the stall")) }
+  panels.keys(hints)
+
+  if is_either(:left, 'h') { app.open_books(week - 1) }
+  if is_either(:right, 'l') { app.open_books(week + 1) }
+  if ui.is_pressed(:enter) or is_either(:escape, 'b') { app.go_back() }
   if is_typed('q') { ui.quit() }
 }

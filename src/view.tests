@@ -117,3 +117,31 @@ test "g shows who gives off gas, and who is hurried by it" {
   expect screen.contains("Gas in ppm") and not screen.contains(" ×1.0")
   expect not player.press("g").contains("×")
 }
+
+test "the books open after Saturday, and list sales, disappointments and compost" {
+  var player = Player(game_with([(0, 85), (4, 50)], [(0, 2)]))
+  expect player.press("cb").contains("Week 1 so far")
+  screen = player.press("bnnnnnnn")
+  expect screen.contains("Peach               0       2       1       1       0")
+  expect screen.contains("Profit      $1")
+  expect screen.contains("Sun  Ida wanted 2 peaches for a picnic, and found only 1.")
+  expect screen.contains("Sun  Peach 85, spotted")
+  expect screen.contains("Sun  Peach 50, ripe        Ida           $7")
+  expect player.press("lll").contains("Week 2 so far")
+  expect player.press("\r").contains("Week 2/4  Sunday 8:00")
+}
+
+test "long books scroll to their last line" {
+  var player = Player(game_with([], []))
+  expect not player.press("6c".repeat(30) + "b").contains("Sales: 0")
+  expect player.press(each("j", "\x1b[B").repeat(30)).contains("Sales: 0")
+}
+
+test "either ending gives a verdict, and nothing can be done afterward" {
+  var shut = Player(game_with([], [(0, 1), (0, 1), (0, 1), (0, 1)]))
+  expect shut.press("n\r1 n").contains("given up on you: 0 of 4 orders filled, $40 in the till.")
+
+  var finished = Player(game_with([(4, 50)], [(0, 1)]))
+  screen = finished.press("nnnnnnn\r".repeat(4) + "1 n")
+  expect screen.contains("Season over: 1 of 1 orders filled, $44 in the till. Still a bit green!")
+}

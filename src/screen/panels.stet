@@ -47,11 +47,11 @@ table tone_ink(tone: Tone) -> Ink {
   :bad    => :bad
 }
 
+pub fn item(told: Line) -> Run { run(told.text, tone_ink(told.tone)) }
+
 // Fills the rows that are left with the latest lines.
 pub fn latest(lines: [Line]) {
-  ui.with_size(
-    (_, rows) => for item in lines.last_items(rows) { line([run(item.text, tone_ink(item.tone))]) }
-  )
+  ui.with_size((_, rows) => for told in lines.last_items(rows) { line([item(told)]) })
 }
 
 // Each hint is a key and what it does.
