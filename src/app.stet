@@ -5,7 +5,7 @@ import ./game { Game }
 import ./layout { Slot, container_of }
 import ./news { Line }
 
-pub type Page = stall | books(Week)
+pub type Page = stall | books(Week) | guide | quitting
 
 pub type App {
   pub readonly game: Game,
@@ -95,6 +95,10 @@ pub fn App.skip_to_morning(edit self) {
 pub fn App.open_books(edit self, week: Int) {
   if 0 <= week <= @game.week() { (@page, @is_running) = (:books(week), false) }
 }
+
+pub fn App.open_guide(edit self) { (@page, @is_running) = (:guide, false) }
+
+pub fn App.ask_to_quit(edit self) { (@page, @is_running) = (:quitting, false) }
 
 // Once the game has ended, there are only the books to go back to.
 pub fn App.go_back(edit self) {

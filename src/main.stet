@@ -39,11 +39,14 @@ fn run_on_screen(edit app: App) -> ui.Ending {
 
 fn main() -> u8 {
   options = cli.read<Options>("ripe") catch e { return cli.report(e) }
-  var app = App(Game(options.seed else Random.below(fresh_seeds)))
+  seed = options.seed else Random.below(fresh_seeds)
+  var app = App(Game(seed))
+  app.open_guide()
   ending = run_on_screen(edit app) catch e {
     return io.report(1, "ripe: can't use the terminal: {e}")
   }
 
+  Console.print("To play that season again, use --seed {seed}")
   match ending {
     :quit => 0
     :interrupted => 130  // as a shell reports Ctrl-C

@@ -13,10 +13,10 @@ with Env = FakeEnv.new(),
 test "q quits, and the terminal is put back" {
   // If the q were lost, the program would rightly keep running.
   run_as_written()
-  Stdin.after(1s, "1")
-  Stdin.after(2s, "q")
+  Stdin.after(1s, "\r1")
+  Stdin.after(2s, "qy")
   expect main() == 0 and Terminal.mode is :normal
-  expect Stdout.out.contains("Bought a green banana")
+  expect Stdout.out.contains("Bought a green banana") and Stdout.out.contains("use --seed ")
 }
 
 test "Ctrl-C isn't a success" {

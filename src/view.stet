@@ -5,6 +5,7 @@ import ./app { App }
 import ./calendar { Week }
 import ./forecast { Forecast }
 import ./fruit { Kind }
+import ./screen/guide
 import ./screen/haze
 import ./screen/inspector
 import ./screen/ledger
@@ -25,6 +26,8 @@ pub fn show(edit app: App) {
       ui.column(width: :fixed(screen_columns), () => match app.page {
         :stall => stall_screen(edit app)
         :books(week) => books_screen(edit app, week)
+        :guide => guide_screen(edit app)
+        :quitting => quitting_screen(edit app)
       })
 
       ui.spacer()
@@ -61,6 +64,7 @@ fn stall_screen(edit app: App) {
     ("Space", if app.is_running { "pause" } else { "run the day" }),
     ("g", "gas"),
     ("b", "books"),
+    ("?", "help"),
     ("q", "quit"),
   ])
   if app.is_running and ui.every("clock", hour_length) { app.tick() }
@@ -93,7 +97,7 @@ fn stall_keys(edit app: App) {
   if is_typed('g') { app.shows_gas = not app.shows_gas }
   if is_typed('b') { app.open_books(app.game.week()) }
   if is_typed('n') { app.skip_to_morning() }
-  if is_typed('q') { ui.quit() }
+  shared_keys(edit app)
 }
 
 fn books_screen(edit app: App, week: Week) {
@@ -106,5 +110,29 @@ fn books_screen(edit app: App, week: Week) {
   if is_either(:left, 'h') { app.open_books(week - 1) }
   if is_either(:right, 'l') { app.open_books(week + 1) }
   if ui.is_pressed(:enter) or is_either(:escape, 'b') { app.go_back() }
-  if is_typed('q') { ui.quit() }
+  shared_keys(edit app)
+}
+
+fn guide_screen(edit app: App) {
+  guide.show()
+  if is_either(:enter, ' ') or is_either(:escape, '?') { app.go_back() }
+  shared_keys(edit app)
+}
+
+fn shared_keys(edit app: App) {
+  if is_typed('?') { app.open_guide() }
+  if is_typed('q') {
+    if app.game.ending is none { app.ask_to_quit() } else { ui.quit() }
+  }
+}
+
+fn quitting_screen(edit app: App) {
+  panels.header(app.game)
+  stall_picture(app)
+  ui.spacer()
+  panels.line([palette.run("Pack up the stall? The season isn't saved.")])
+  panels.keys([("y", "quit"), ("n", "keep playing")])
+  ui.spacer()
+  if is_typed('y') { ui.quit() }
+  if is_either(:escape, 'n') { app.go_back() }
 }

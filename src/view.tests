@@ -145,3 +145,34 @@ test "either ending gives a verdict, and nothing can be done afterward" {
   screen = finished.press("nnnnnnn\r".repeat(4) + "1 n")
   expect screen.contains("Season over: 1 of 1 orders filled, $44 in the till. Still a bit green!")
 }
+
+test "? opens the guide, which fits the screen" {
+  var player = Player(Game(1))
+  screen = player.press("?")
+  expect screen.contains("80 spotted")
+    and screen.contains("Press Enter")
+    and not screen.contains("…")
+  expect player.press(each("\r", "?", "\x1b")).contains("Sunday 8:00")
+}
+
+test "q asks first, and stops the clock while it does" {
+  var player = Player(Game(1))
+  _ = player.press(" q")
+  expect player.wait(3).contains("Pack up the stall?")
+  expect player.press("n").contains("Sunday 8:00") and not player.session.has_quit()
+  _ = player.press("qy")
+  expect player.session.has_quit()
+}
+
+test "no keys break the game or overflow the screen" (seed: Int, choices: [u8; 40]) {
+  var player = Player(Game(seed))
+  _ = player.press("")
+  for turn, choice in choices {
+    events = player.session.active_events()
+    player.session.send_event(events[choice % events.size])
+
+    // Left to chance, the days would hardly pass.
+    expect not player.press(if turn % 4 == 3 { "n" } else { "" }).contains("…")
+    if player.session.has_quit() { return }
+  }
+}
