@@ -7,9 +7,9 @@ const hatch_rate = 5
 
 // How many hours it takes one fly to give rise to another at 20 °C: on its own piece, on one in the
 // same container, and on any other piece on display.
-const hours_to_breed = 24
+const hours_to_breed = 32
 const hours_to_cross = 40
-const hours_to_roam = 160
+const hours_to_roam = 240
 
 pub fn is_breeding_ground(piece: Piece) -> Bool { piece.stage() is :spotted | :rotten }
 

@@ -40,12 +40,12 @@ data WeekPlan { warmth: Weather, tolerance: Points, most_pieces: u8, weekdays: L
 
 const plans = [
   WeekPlan { warmth: 22, tolerance: 10, most_pieces: 2, weekdays: [2, 3, 4, 5, 6, 6] },
-  WeekPlan { warmth: 23, tolerance: 8, most_pieces: 2, weekdays: [2, 3, 3, 4, 5, 6, 6, 6] },
-  WeekPlan { warmth: 24, tolerance: 7, most_pieces: 3, weekdays: [2, 3, 3, 4, 4, 5, 6, 6, 6, 6] },
+  WeekPlan { warmth: 23, tolerance: 9, most_pieces: 2, weekdays: [2, 3, 3, 4, 5, 6, 6, 6] },
+  WeekPlan { warmth: 24, tolerance: 8, most_pieces: 3, weekdays: [2, 3, 3, 4, 4, 5, 6, 6, 6, 6] },
   WeekPlan {
-    warmth: 26,
-    tolerance: 6,
-    most_pieces: 3,
+    warmth: 25,
+    tolerance: 7,
+    most_pieces: 2,
     weekdays: [2, 2, 3, 3, 4, 4, 5, 5, 6, 6, 6, 6],
   },
 ]
