@@ -21,10 +21,16 @@ pub data Forecast { mornings: List<Morning> = [], outlooks: List<(Order, Outlook
 
 // `poached` are the pieces that passers-by will buy. `set_aside` has the ids of those that earlier
 // orders are counting on, so that two orders never count on the same one.
-type Rehearsal { shop: Stall, poached: List<Piece> = [], set_aside: Set<Size> = Set() }
+type Rehearsal {
+  present: Shelves,
+  shop: Stall,
+  poached: List<Piece> = [],
+  set_aside: Set<Size> = Set(),
+}
 
 pub fn Forecast.new(played: Game) -> Forecast {
-  var forecast = Forecast {}, rehearsal = Rehearsal { shop: played.stall }
+  var forecast = Forecast {}
+  var rehearsal = Rehearsal { present: played.stall.shelves, shop: played.stall }
   orders = played.open_orders()
   for day in played.day..min(played.day + days_ahead + 1, calendar.season_days) {
     if day > played.day {
@@ -65,11 +71,23 @@ fn Rehearsal.serve(edit self, order: Order) -> Outlook {
 
 // Sets aside up to `count` of the pieces that come nearest to the wish, and returns them.
 fn Rehearsal.count_on(edit self, count: Size, pieces: [Piece], wish: Wish) -> List<Piece> {
-  var spare = pieces.filter(piece => piece.kind == wish.kind and not @set_aside.has(piece.id))
+  var spare =
+    pieces.filter(piece => @could_yet_suit(piece.id, wish) and not @set_aside.has(piece.id))
   spare.sort_by(piece => (not wish.accepts(piece), wish.distance(piece)))
   spare.truncate(count)
   for piece in spare { @set_aside.add(piece.id) }
   spare
+}
+
+// Ripeness and flies never go back, so no rearranging can save a piece that's already past it.
+fn Rehearsal.could_yet_suit(self, id: Size, wish: Wish) -> Bool {
+  @present.any(
+    held => held is some(piece)
+      and piece.id == id
+      and piece.kind == wish.kind
+      and piece.points() <= wish.target + wish.tolerance
+      and not piece.is_flyblown()
+  )
 }
 
 fn fault(wish: Wish, piece: Piece) -> Outlook {

@@ -20,6 +20,11 @@ test "it warns that a passer-by will take an order's fruit, unless there's a spa
   expect Forecast(game_with([(4, 42), (11, 42)], [(1, 1)], [0])).outlooks is [(_, :on_track)]
 }
 
+test "a piece that's already too ripe has to be replaced, and not slowed" {
+  expect outlooks([(4, 60)], [(2, 1)]) == [:too_ripe]
+  expect outlooks([(4, 61)], [(2, 1)]) == [:to_buy(1)]
+}
+
 test "two orders don't count on one piece" {
   expect outlooks([(20, 45)], [(1, 1), (2, 1)]) == [:covered, :to_buy(1)]
   expect outlooks([(4, 30)], [(1, 1), (2, 1)]) == [:on_track, :to_buy(1)]
