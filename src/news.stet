@@ -89,6 +89,6 @@ pub fn verdict(ending: Ending, played: Game) -> Line {
   score = "{filled} of {played.visits.size} orders filled, ${played.stall.cash} in the till"
   match ending {
     :season_over => Line { text: "Season over: {score}. {rank(filled)}!", tone: :good }
-    :goodwill_gone => Line { text: "Your neighbors have given up on you: {score}.", tone: :bad }
+    :goodwill_gone => Line { text: "Everyone has given up on you: {score}.", tone: :bad }
   }
 }

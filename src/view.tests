@@ -68,7 +68,7 @@ test "the inspector shows a piece's present and its future" {
   screen = player.press("")
   expect screen.contains("Peach 15, green · 24° · gas 0 ppm · on display")
   expect screen.contains("Mon 20° 33   Tue 20° 52✓  Wed 20° sold")
-  expect player.press("kh").contains("Empty · 7° · gas 0 ppm · hidden from customers")
+  expect player.press("kh").contains("Empty · 7° · gas 0 ppm · out of sight")
 }
 
 fn Player.wait(edit self, hours: Int) -> Text {
@@ -175,4 +175,10 @@ test "no keys break the game or overflow the screen" (seed: Int, choices: [u8; 4
     expect not player.press(if turn % 4 == 3 { "n" } else { "" }).contains("…")
     if player.session.has_quit() { return }
   }
+}
+
+test "the longest description of a piece fits the screen" {
+  var player = Player(game_with([], []))
+  screen = player.press("jh14" + "nnnnnnn\r" + "nn")
+  expect screen.contains("Avocado 100, rotten") and screen.contains("30 flies, ruined")
 }

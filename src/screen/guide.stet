@@ -11,19 +11,19 @@ const column_width = 13
 // Each row has a topic, unless it carries on from the row above.
 const advice: List<(Text, Text)> = [
   ("Orders", "Customers come as you open, and take the closest match in a tray or"),
-  ("", "bowl. So do passers-by. Let people down and you lose ♥. Last 4 weeks."),
+  ("", "bowl. Miss an order and you lose ♥. Keep some for four weeks to win."),
   ("Gas", "It rolls along trays, pools in bowls and builds up in bags."),
   ("Warmth", "The sunny tray hurries fruit, and the cooler nearly stops it."),
   ("Hidden", "Nobody sees into a bag or the cooler: put fruit out on the morning."),
   ("Flies", "They breed in spotted fruit, and spread to ripe. Three ruin a piece."),
-  ("Outlook", "The orders, and the days under the stall, assume you move nothing."),
+  ("Outlook", "Forecasts assume you move nothing. Poached means a passer-by gets it."),
 ]
 
 table character(kind: Kind) -> (Str, Str) {
   :banana  => ("the most", "gas of all")
   :apple   => ("slow, with", "lasting gas")
   :peach   => ("races ahead", "by itself")
-  :avocado => ("dawdles till", "it gets gas")
+  :avocado => ("dawdles", "without gas")
   :kiwi    => ("needs gas,", "gives none")
   :lemon   => ("wants sun,", "not gas")
 }

@@ -6,7 +6,7 @@ import /src/layout { Slot }
 import ./palette { Rgb, run }
 import ./panels
 
-const thickest: Rgb = (165, 55, 220)
+const thickest: Rgb = (160, 10, 230)
 
 // The square root makes thin gas visible, which matters because a little goes a long way.
 pub fn tint(gas: Gas) -> Rgb {

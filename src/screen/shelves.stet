@@ -69,7 +69,7 @@ fn draw_slot(edit frame: Frame, played: Game, slot: Slot, shows_gas: Bool) {
     left,
     top + sprite.height,
     tag(played, slot, shows_gas),
-    palette.style(tag_ink(held).rgb, behind),
+    palette.style(tag_ink(held, shows_gas).rgb, behind),
   )
 }
 
@@ -102,8 +102,8 @@ fn tag(played: Game, slot: Slot, shows_gas: Bool) -> Text {
   "{piece.kind.title.first_bytes(3)}{piece.points().zero_pad(2)}"
 }
 
-fn tag_ink(held: Piece?) -> Ink {
-  piece = held else return :faint
+fn tag_ink(held: Piece?, shows_gas: Bool) -> Ink {
+  piece = held else return if shows_gas { :plain } else { :faint }
   if piece.is_flyblown() { return :bad }
   match piece.stage() {
     :green | :firm | :ripe | :soft => :plain
