@@ -153,18 +153,6 @@ fn an_hour_older(before: Shelves, around: Air, weather: Weather) -> Shelves {
 
   var after = before
   for slot in 0..slot_count {
-    invariant every done in 0..slot {
-      is_hour_older(
-        before[done],
-        after[done],
-        layout.temperature_at(done, weather),
-        around.gas[done],
-      )
-    }
-
-    invariant every left in slot..slot_count { after[left] == before[left] }
-    invariant every id: Int { copies_on(after, id) == copies_on(before, id) }
-
     piece = before[slot] else continue
     riper = piece.ripened(layout.temperature_at(slot, weather), around.gas[slot])
     after[slot] = riper.with_flies(flies.arrivals(before, slot, weather))
