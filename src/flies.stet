@@ -24,7 +24,7 @@ pub fn arrivals(shelves: Shelves, slot: Slot, weather: Weather) -> Size {
   for other in 0..slot_count {
     if other == slot { continue }
     source = shelves[other] else continue
-    if container_of(other) == container_of(slot) {
+    if container_of(slot).has(other) {
       gained += source.swarm / hours_to_cross
     } else if layout.is_on_display(slot) {
       gained += source.swarm / hours_to_roam

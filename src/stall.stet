@@ -31,6 +31,7 @@ pub type Stall {
         + @compost_heap.count(entry => entry.piece.id == id)
       == if 0 <= id < @purchases.size { 1 } else { 0 }
   }
+  // That implies this, but it's the form that lets a proof follow one piece from slot to slot.
   claim every slot in 0..slot_count {
     if @shelves[slot] is some(piece) {
       piece.id < @purchases.size and every other in 0..slot { @shelves[other]?.id != piece.id }
@@ -41,6 +42,7 @@ pub type Stall {
       + @sales.sum(sale => Int(sale.price))
       - @purchases.sum(purchase => Int(purchase.kind.cost))
   claim @cash >= 0
+  // Ripeness never goes backward.
   claim every method { none_is_greener(old @shelves, @shelves) }
 
 spec fn copies_on(shelves: [Piece?], id: Int) -> Int {
@@ -74,6 +76,12 @@ pub fn Stall.buy(edit self, kind: Kind, points: Points, slot: Slot, day: Day) {
 pub fn Stall.swap(edit self, a: Slot, b: Slot) { @shelves.swap(a, b) }
 
 pub fn Stall.compost(edit self, slot: Slot, day: Day) -> Piece {
+  claim fails == (old @shelves[slot] is none)
+  claim if succeeds {
+    old @shelves[slot] == result
+      and @compost_heap == old @compost_heap + [Composted { piece: result, day }]
+  }
+
   piece = @shelves[slot] else fail Refusal.slot_empty
   @shelves[slot] = none
   @compost_heap.push(Composted { piece, day })
@@ -84,6 +92,9 @@ pub fn Stall.compost(edit self, slot: Slot, day: Day) -> Piece {
 pub fn Stall.serve(edit self, buyer: Customer, day: Day) -> Size {
   claim result <= buyer.count and @sales.size == (old @sales).size + result
   claim result == buyer.count or customer.none_is_on_offer(buyer.wish, @shelves)
+
+  // Nobody goes home with fruit that they wouldn't accept.
+  claim every index in (old @sales).size..@sales.size { buyer.wish.accepts(@sales[index].piece) }
 
   var sold = 0
   while sold < buyer.count {
@@ -106,7 +117,7 @@ fn Stall.sell_one(edit self, buyer: Customer, day: Day) -> Bool {
         and @sales == old @sales + [Sale { piece, buyer: buyer.name, price: buyer.price, day }]
     }
   } else {
-    self == old self
+    self == old self and customer.none_is_on_offer(buyer.wish, @shelves)
   }
 
   slot = buyer.wish.closest(@shelves) else return false
