@@ -15,3 +15,24 @@
 4. Every piece that I bought is in exactly one place: in stock, sold or composted.
 5. My cash is what I started with, plus my sales, less my purchases, and I'm never in debt.
 6. The weekly books list every sale, disappointment and composted piece, once.
+
+## Other rules
+- A week runs from Sunday to Saturday. Its orders are posted on Sunday, and its books open after
+  Saturday night. Stock carries over.
+- A day runs from 8:00 to 8:00, at one temperature. The clock stops each morning, and that day's
+  orders are served as soon as it starts again, in the order listed, before anything ripens further.
+- A piece is acceptable if it's the right kind, within the range (ends included), not rotten, and
+  has fewer than three flies. "Closest" is to the middle of the range, and a tie goes to the first
+  piece in reading order.
+- Trays and bowls are on display. Bags and the cooler aren't, and share no gas with other containers.
+- The sunny tray is 4° above the day's temperature, and the cooler is always 7°.
+- When a piece is moved, its flies go with it and its gas stays behind.
+- Flies breed in fruit from 80 up, even in the cooler. They spread to fruit from 40 up that's in the
+  same container or on display, and never leave a piece.
+- A customer pays for each piece taken, even if the order is short. An order pays $2 a piece more
+  than a passer-by does.
+- Three passers-by come each day, each for one piece from 40 to 80. They don't affect goodwill.
+- Goodwill starts at 7 of 10. A filled order adds 1, a short one costs 1, and an empty one costs 2.
+  A morning's changes are added up first, and the stall shuts at 0.
+- The till starts at $40, from which five opening pieces have been bought. New fruit arrives
+  between 4 and 12, in the cursor's slot or the next free one in that container.
