@@ -1,5 +1,5 @@
-import ./fruit { Points }
-import ./layout { Slot }
+import ./fruit { Kind, Points }
+import ./layout { Slot, Weather }
 import ./setups { game_with, pass_hours }
 
 fn outlooks(peaches: [(Slot, Points)], orders: [(Day, u8)]) -> List<Outlook> {
@@ -47,6 +47,37 @@ test "it comes true if nothing is moved" (ripeness: [Points; 4], start: calendar
 
   expect forecast.outlooks.map(((_, seen)) => seen != :on_track)
     == played.visits.map(visit => visit.is_disappointment())
+}
+
+test "each day ripens the fruit in its own weather" {
+  var played = game_with([], [], weather: [14, 32, 20, 14])
+  played.buy(:lemon, 4)
+  green = played.stall.shelves[4]?.points() else panic("the lemon is missing")
+  today = each(0..3)
+  _ = pass_hours(edit played, today * 24)
+
+  // A lemon gains 2.9 points in a day at 14°, 15.4 at 32° and 6 at 20°.
+  ripeness = Forecast(played).mornings.filter_map(morning => morning.shelves[4]?.points())
+  expect ripeness[..4 - today].map(points => points - green) == [2, 18, 24, 27][today..]
+}
+
+test "it comes true from any hour of the season, in any weather" (
+  weather: [Weather; calendar.season_days],
+  today: Day,
+  hour: Hour,
+  kinds: [Kind; 4],
+) {
+  var played = game_with([], [], List.filled_by(calendar.season_days, day => Day(day)), weather)
+  _ = pass_hours(edit played, today * 24 + hour)
+  played.buy(:peach, 4)
+  for index, slot in [0, 14, 15, 20] { played.buy(kinds[index], slot) }
+
+  mornings = Forecast(played).mornings
+  expect mornings.size == min(6, 27 - today)
+  for morning in mornings {
+    _ = pass_hours(edit played, 24 - played.hour)
+    expect played.day == morning.day and played.stall.shelves == morning.shelves
+  }
 }
 
 test "it stops at the end of the season" {

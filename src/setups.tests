@@ -1,10 +1,10 @@
-// Small games for tests, in which every day is 20 °C and everyone wants peaches from 40 to 60.
+// Small games for tests, in which everyone wants peaches from 40 to 60.
 import random
 import ./calendar { Day }
 import ./customer { Customer, Wish }
 import ./fruit { Points }
 import ./game { Event, Game }
-import ./layout { Slot }
+import ./layout { Slot, Weather }
 import ./season { Order, PasserBy, Season }
 import ./stall { Stall }
 
@@ -13,10 +13,16 @@ pub fn wanting_peaches(count: u8) -> Customer {
 }
 
 // Each order is a day and a number of peaches. Someone passes by on each of `passing_days`.
-pub fn game_with(peaches: [(Slot, Points)], orders: [(Day, u8)], passing_days: [Day] = []) -> Game {
+// `weather` is for the first days, and the rest are 20 °C.
+pub fn game_with(
+  peaches: [(Slot, Points)],
+  orders: [(Day, u8)],
+  passing_days: [Day] = [],
+  weather: [Weather] = [],
+) -> Game {
   var shop = Stall()
   for (slot, points) in peaches { shop.buy(:peach, points, slot, 0) }
-  ahead = Season {
+  var ahead = Season {
     weather: [20; calendar.season_days],
     passers_by: passing_days.map(day => PasserBy { customer: wanting_peaches(1), day, hour: 3 }),
     orders: orders.map(((day, count)) => Order {
@@ -26,6 +32,7 @@ pub fn game_with(peaches: [(Slot, Points)], orders: [(Day, u8)], passing_days: [
     }),
   }
 
+  for day, degrees in weather { ahead.weather[day] = degrees }
   Game.start(ahead, shop, random.new(1))
 }
 

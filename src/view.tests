@@ -71,6 +71,16 @@ test "the inspector shows a piece's present and its future" {
   expect player.press("kh").contains("Empty · 7° · gas 0 ppm · out of sight")
 }
 
+test "the screen shows today's weather, and each coming morning's" {
+  var player = Player(game_with([], [], weather: [14, 32, 17, 25]))
+  _ = player.press("6")
+  green = player.app.game.stall.shelves[0]?.points() else panic("the lemon is missing")
+  screen = player.press("n")
+  expect screen.contains("Monday morning, 32°.") and screen.contains("Sunny tray 36°")
+  expect screen.contains("Lemon {green + 4}, green · 36°")
+  expect screen.contains("Tue 17° {green + 24}   Wed 25° {green + 30}   Thu 20° {green + 43}")
+}
+
 fn Player.wait(edit self, hours: Int) -> Text {
   for _ in 0..hours {
     @session.advance(hour_length)
