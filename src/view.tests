@@ -1,6 +1,8 @@
 // A Session runs the view with no terminal.
+import ./fruit { Points }
 import ./game { Game }
-import ./setups { game_with }
+import ./layout { Slot }
+import ./setups { game_with, pass_hours }
 
 type Player { app: App, session: ui.Session }
 
@@ -139,6 +141,61 @@ test "the books open after Saturday, and list sales, disappointments and compost
   expect screen.contains("Sun  Peach 50, ripe        Ida           $7")
   expect player.press("lll").contains("Week 2 so far")
   expect player.press("\r").contains("Week 2/4  Sunday 8:00")
+}
+
+// The rows between the header and the key hints, without the blank ones.
+fn page_rows(screen: Str) -> List<Text> {
+  screen.lines()[1..23].filter(line => not line.is_blank()).map(line => "{line.trim()}")
+}
+
+test "each figure in the books is under its own heading, on its own week's page" {
+  peaches: List<(Slot, Points)> = [(0, 85), (4, 50), (20, 45), (21, 45), (22, 5), (23, 5)]
+  var played = game_with(peaches, [(0, 2), (7, 3), (8, 1)])
+  _ = played.compost(0)
+  played.buy(:kiwi, 14)
+  _ = pass_hours(edit played, 7 * 24)
+
+  // In the second week, no two of the peaches' figures are the same.
+  played.swap(20, 4)
+  played.swap(21, 5)
+  _ = pass_hours(edit played, 25)
+  _ = played.compost(22)
+  for slot in 8..13 { played.buy(:peach, slot) }
+
+  var player = Player(played)
+  expect page_rows(player.press("b")) == [
+    "Week 2 so far     had  bought    sold compost    left    Money",
+    "Banana              0       0       0       0       0    Takings    $14",
+    "Apple               0       0       0       0       0    Spent      $15",
+    "Peach               4       5       2       1       6    Loss        $1",
+    "Avocado             0       0       0       0       0",
+    "Kiwi                1       0       0       0       1",
+    "Lemon               0       0       0       0       0",
+    "Disappointments: 2",
+    "Sun  Ida wanted 3 peaches for a picnic, and found only 2. +$14",
+    "Mon  Ida wanted 1 peach for a picnic, and left with nothing.",
+    "Sent to compost: 1",
+    "Mon  Peach 16, green",
+    "Sales: 2",
+    "Sun  Peach 55, ripe        Ida           $7",
+    "Sun  Peach 55, ripe        Ida           $7",
+  ]
+
+  expect page_rows(player.press("h")) == [
+    "Week 1            had  bought    sold compost    left    Money",
+    "Banana              0       0       0       0       0    Takings     $7",
+    "Apple               0       0       0       0       0    Spent      $21",
+    "Peach               0       6       1       1       4    Loss       $14",
+    "Avocado             0       0       0       0       0",
+    "Kiwi                0       1       0       0       1",
+    "Lemon               0       0       0       0       0",
+    "Disappointments: 1",
+    "Sun  Ida wanted 2 peaches for a picnic, and found only 1. +$7",
+    "Sent to compost: 1",
+    "Sun  Peach 85, spotted",
+    "Sales: 1",
+    "Sun  Peach 50, ripe        Ida           $7",
+  ]
 }
 
 test "long books scroll to their last line" {
