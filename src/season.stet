@@ -62,6 +62,14 @@ const neighbors = [
 ]
 
 pub fn Season.new(edit rng: Rng) -> Season {
+  // An order is for at least one piece, and pays $2 a piece more than a passer-by does.
+  claim every order in result.orders {
+    order.customer.count >= 1 and order.customer.price == order.customer.wish.kind.price + 2
+  }
+
+  claim every passer in result.passers_by { has_passing_terms(passer.customer) }
+  claim is_in_date_order(result.orders)
+
   var season = Season { weather: [plans[0].warmth; calendar.season_days] }
   for day in 0..calendar.season_days {
     season.weather[day] =
@@ -75,6 +83,20 @@ pub fn Season.new(edit rng: Rng) -> Season {
   season
 }
 
+pub spec fn is_in_date_order(orders: [Order]) -> Bool {
+  every later in 0..orders.size {
+    every earlier in 0..later { orders[earlier].day <= orders[later].day }
+  }
+}
+
+// One piece from 40 to 80, at its kind's price.
+spec fn has_passing_terms(buyer: Customer) -> Bool {
+  buyer.count == 1
+    and buyer.wish.target - buyer.wish.tolerance == 40
+    and buyer.wish.target + buyer.wish.tolerance == 80
+    and buyer.price == buyer.wish.kind.price
+}
+
 pub fn Season.passing_at(self, day: Day, hour: Hour) -> Customer? {
   @passers_by.first_where(passer => passer.day == day and passer.hour == hour)?.customer
 }
@@ -86,10 +108,18 @@ fn draw_passer_by(edit rng: Rng) -> Customer {
 }
 
 fn draw_orders(edit rng: Rng, week: Week) -> List<Order> {
+  claim is_in_date_order(result)
+  claim every order in result { calendar.week_of(order.day) == week }
+
   plan = plans[week]
   names = rng.sample(neighbors, plan.weekdays.size)
   var orders = List<Order>()
   for index, weekday in plan.weekdays {
+    invariant orders.size == index
+    invariant every at in 0..index {
+      orders[at].day == calendar.sunday_of(week) + plan.weekdays[at]
+    }
+
     dishes =
       Dish.all.filter(dish => dish.notice <= weekday and orders.all(order => order.dish != dish))
     dish = rng.choice(dishes) else panic("a week's plan has more orders than there are dishes")

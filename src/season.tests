@@ -1,3 +1,4 @@
+import ./fruit { Piece }
 import ./layout { Slot }
 import ./stall { Stall }
 
@@ -15,6 +16,28 @@ test "orders come in date order, and a day's orders fit on the display" (seed: I
   expect orders.size == 36 and orders.map(order => order.day).is_sorted()
   for day in 0..calendar.season_days {
     expect orders.filter(order => order.day == day).sum(order => Int(order.customer.count)) <= 14
+  }
+}
+
+test "an order is for its dish's fruit, with enough notice, at $2 over the price" (seed: Int) {
+  for order in season_from(seed).orders {
+    wish = order.customer.wish
+    expect wish.kind == order.dish.kind and wish.target == order.dish.target
+    expect order.day % 7 >= order.dish.notice
+    expect order.customer.price == wish.kind.price + 2
+  }
+}
+
+test "three passers-by come each day, each for one piece from 40 to 80" (seed: Int, day: Day) {
+  ahead = season_from(seed)
+  passers = List.filled_by(24, hour => ahead.passing_at(day, hour)).filter_map(passer => passer)
+  expect passers.size == 3
+  for passer in passers {
+    kind = passer.wish.kind
+    expect passer.count == 1 and passer.price == kind.price
+    for points in 0..=100 {
+      expect passer.wish.accepts(Piece(0, kind, points)) == (40 <= points <= 80)
+    }
   }
 }
 
