@@ -79,6 +79,11 @@ pub fn Game.compost(edit self, slot: Slot) -> Piece { @stall.compost(slot, @day)
 pub fn Game.pass_hour(edit self) -> List<Event> {
   require @ending is none
 
+  // Only orders affect goodwill, and a morning's are added up before it's capped.
+  claim (old @visits).is_prefix_of(@visits)
+  claim @goodwill == goodwill_after(old @goodwill, @visits[(old @visits).size..])
+  claim (@ending == :goodwill_gone) == (@goodwill == 0)
+
   var events = @serve_orders()
   if @season.passing_at(@day, @hour) is some(passer) {
     if @stall.serve(passer, @day) > 0 { events.push(:passing_sale(passer.wish.kind)) }
@@ -91,9 +96,23 @@ pub fn Game.pass_hour(edit self) -> List<Event> {
   events
 }
 
+spec fn goodwill_after(before: Int, morning: [Visit]) -> Int {
+  max(0, min(before + morning.sum(visit => worth(visit)), 10))
+}
+
+spec fn worth(visit: Visit) -> Int {
+  if visit.sold >= visit.order.customer.count { 1 } else if visit.sold == 0 { -2 } else { -1 }
+}
+
 fn Game.serve_orders(edit self) -> List<Event> {
+  claim (old @visits).is_prefix_of(@visits)
+  claim @goodwill == goodwill_after(old @goodwill, @visits[(old @visits).size..])
+
   var events = List<Event>(), change = 0
   for order in @open_orders().filter(order => order.day == @day) {
+    invariant (old @visits).is_prefix_of(@visits)
+    invariant change == @visits[(old @visits).size..].sum(visit => worth(visit))
+
     visit = Visit { order, sold: @stall.serve(order.customer, @day) }
     change += visit.goodwill_change()
     @visits.push(visit)

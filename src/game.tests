@@ -22,6 +22,26 @@ test "a filled order earns goodwill, a short one costs some, and an empty one co
   expect game.goodwill == goodwill
 }
 
+test "a morning's changes are added up before goodwill is capped at 10" {
+  // Four filled orders and then an empty one. Capping after each would leave 8.
+  var game = game_with([(4, 50), (5, 50), (6, 50), (7, 50)], List.filled(5, (0, 1)))
+  _ = pass_hours(edit game, 1)
+  expect game.goodwill == 9
+
+  game = game_with([(4, 50), (5, 50), (6, 50), (7, 50)], List.filled(4, (0, 1)))
+  _ = pass_hours(edit game, 1)
+  expect game.goodwill == 10
+}
+
+test "a filled order at the back of the line doesn't save a ruinous morning" {
+  // Four empty orders and then a filled one. Stopping at 0 after each would leave 1.
+  var game = game_with([(4, 50)], List.filled(5, (0, 1)))
+  for edit order in game.season.orders[..4] { order.customer.wish.kind = :kiwi }
+  _ = pass_hours(edit game, 1)
+  expect game.visits.map(visit => visit.sold) == [0, 0, 0, 0, 1]
+  expect game.goodwill == 0 and game.ending == :goodwill_gone
+}
+
 test "a passer-by buys from the display, and doesn't mind finding nothing" {
   var game = game_with([(4, 50), (14, 50)], [])
   game.season.passers_by =
