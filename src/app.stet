@@ -2,8 +2,9 @@
 import ./calendar { Week }
 import ./fruit { Kind }
 import ./game { Game }
-import ./layout { Slot, container_of }
+import ./layout { Shelves, Slot, container_of, slot_count }
 import ./news { Line }
+import ./stall
 
 pub type Page = stall | books(Week) | guide | quitting
 
@@ -37,6 +38,13 @@ pub fn App.move_cursor(edit self, right: Int, down: Int) {
 
 // Buys into the cursor's slot, or else into the next free one in its container.
 pub fn App.buy(edit self, kind: Kind) {
+  claim if old @game.stall.cash >= kind.cost and has_room(old @game.stall.shelves, old @cursor) {
+    is_next_free(old @game.stall.shelves, old @cursor, @cursor)
+      and stall.is_purchase(old @game.stall, @game.stall, kind, @cursor, @game.day)
+  } else {
+    @game.stall == old @game.stall
+  }
+
   container = container_of(@cursor)
   slots = List.filled_by(
     container.size,
@@ -48,7 +56,29 @@ pub fn App.buy(edit self, kind: Kind) {
   @tell(news.bought(kind, slot))
 }
 
+spec fn has_room(shelves: Shelves, cursor: Slot) -> Bool {
+  any slot in 0..slot_count {
+    container_of(slot) == container_of(cursor) and shelves[slot] is none
+  }
+}
+
+// Going right from the cursor, and around within its container, no free slot comes sooner.
+spec fn is_next_free(shelves: Shelves, cursor: Slot, chosen: Slot) -> Bool {
+  container_of(chosen) == container_of(cursor) and every slot in 0..slot_count {
+    if container_of(slot) == container_of(cursor) and shelves[slot] is none {
+      (chosen - cursor).floor_mod(slot_count) <= (slot - cursor).floor_mod(slot_count)
+    }
+  }
+}
+
 pub fn App.pick_or_put(edit self) {
+  claim if old @picked is some(origin) {
+    @picked is none and stall.is_swap(old @game.stall, @game.stall, origin, old @cursor)
+  } else {
+    @game.stall == old @game.stall
+      and (@picked == old @cursor) == (@game.stall.shelves[old @cursor] is not none)
+  }
+
   if @picked.take() is some(origin) {
     @game.swap(origin, @cursor)
   } else if @game.stall.shelves[@cursor] is none {
@@ -63,6 +93,13 @@ pub fn App.put_back(edit self) { @picked = none }
 
 // Composts the piece that's been picked up, or else the one at the cursor.
 pub fn App.compost(edit self) {
+  spec chosen = old @picked else old @cursor
+  claim if (old @game.stall.shelves)[chosen] is none {
+    @game.stall == old @game.stall
+  } else {
+    stall.is_composting(old @game.stall, @game.stall, chosen, @game.day)
+  }
+
   slot = @picked.take() else @cursor
   piece = @game.compost(slot) catch refusal { return @tell(news.refused(refusal, slot)) }
   @tell(news.composted(piece))

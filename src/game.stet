@@ -68,12 +68,28 @@ pub fn Game.open_orders(self) -> List<Order> {
 }
 
 pub fn Game.buy(edit self, kind: Kind, slot: Slot) {
+  claim fails == (old @stall.shelves[slot] is not none or old @stall.cash < kind.cost)
+  claim if fails { @stall == old @stall }
+  claim if succeeds { stall.is_purchase(old @stall, @stall, kind, slot, @day) }
+  claim if succeeds {
+    @stall.shelves[slot] is some(piece) and 4 <= piece.points() <= 12
+  }
+
   @stall.buy(kind, @wholesaler.between(greenest, least_green), slot, @day)
 }
 
-pub fn Game.swap(edit self, a: Slot, b: Slot) { @stall.swap(a, b) }
+pub fn Game.swap(edit self, a: Slot, b: Slot) {
+  claim stall.is_swap(old @stall, @stall, a, b)
 
-pub fn Game.compost(edit self, slot: Slot) -> Piece { @stall.compost(slot, @day) }
+  @stall.swap(a, b)
+}
+
+pub fn Game.compost(edit self, slot: Slot) -> Piece {
+  claim fails == (old @stall.shelves[slot] is none)
+  claim if succeeds { stall.is_composting(old @stall, @stall, slot, @day) }
+
+  @stall.compost(slot, @day)
+}
 
 // Customers come at the start of the hour, so they find the fruit as the player last saw it.
 pub fn Game.pass_hour(edit self) -> List<Event> {

@@ -64,6 +64,8 @@ pub fn Stall.new() -> Stall { Stall { shelves: [none; slot_count], air: Air() } 
 pub fn Stall.buy(edit self, kind: Kind, points: Points, slot: Slot, day: Day) {
   claim fails == (old @shelves[slot] is not none or old @cash < kind.cost)
   claim if fails { self == old self }
+  claim if succeeds { is_purchase(old self, self, kind, slot, day) }
+  claim if succeeds { @shelves[slot]?.points() == points }
 
   if @shelves[slot] is not none { fail Refusal.slot_taken }
   if @cash < kind.cost { fail Refusal.too_dear }
@@ -72,8 +74,41 @@ pub fn Stall.buy(edit self, kind: Kind, points: Points, slot: Slot, day: Day) {
   @cash -= kind.cost
 }
 
-// Exchanges what two slots hold. The gas stays where it was.
-pub fn Stall.swap(edit self, a: Slot, b: Slot) { @shelves.swap(a, b) }
+// A new piece of that kind is in that slot, paid for and on record, and nothing else has changed.
+pub spec fn is_purchase(before: Stall, after: Stall, kind: Kind, slot: Slot, day: Day) -> Bool {
+  before.shelves[slot] is none
+    and after.shelves[slot] is some(piece)
+    and piece.id == before.purchases.size
+    and piece.kind == kind
+    and piece.swarm == 0
+    and after.shelves == before.shelves.with_item_at(slot, piece)
+    and after.purchases == before.purchases + [Purchase { kind, day }]
+    and after.cash == before.cash - kind.cost
+    and after.air == before.air
+    and after.sales == before.sales
+    and after.compost_heap == before.compost_heap
+}
+
+pub fn Stall.swap(edit self, a: Slot, b: Slot) {
+  claim is_swap(old self, self, a, b)
+
+  @shelves.swap(a, b)
+}
+
+// Two slots have exchanged what they held, flies and all. Nothing else has changed, so the gas has
+// stayed behind.
+pub spec fn is_swap(before: Stall, after: Stall, a: Slot, b: Slot) -> Bool {
+  after.shelves
+      == before.shelves.with_item_at(a, before.shelves[b]).with_item_at(b, before.shelves[a])
+    and after.air == before.air
+    and has_same_records(before, after)
+}
+
+spec fn has_same_records(before: Stall, after: Stall) -> Bool {
+  after.purchases == before.purchases
+    and after.sales == before.sales
+    and after.compost_heap == before.compost_heap
+}
 
 pub fn Stall.compost(edit self, slot: Slot, day: Day) -> Piece {
   claim fails == (old @shelves[slot] is none)
@@ -82,10 +117,22 @@ pub fn Stall.compost(edit self, slot: Slot, day: Day) -> Piece {
       and @compost_heap == old @compost_heap + [Composted { piece: result, day }]
   }
 
+  claim if fails { self == old self } else { is_composting(old self, self, slot, day) }
+
   piece = @shelves[slot] else fail Refusal.slot_empty
   @shelves[slot] = none
   @compost_heap.push(Composted { piece, day })
   piece
+}
+
+// That slot's piece has gone to the heap, and nothing else has changed.
+pub spec fn is_composting(before: Stall, after: Stall, slot: Slot, day: Day) -> Bool {
+  before.shelves[slot] is some(piece)
+    and after.shelves == before.shelves.with_item_at(slot, none)
+    and after.compost_heap == before.compost_heap + [Composted { piece, day }]
+    and after.air == before.air
+    and after.purchases == before.purchases
+    and after.sales == before.sales
 }
 
 // Sells pieces until the buyer has enough or finds nothing acceptable. Returns how many were sold.

@@ -31,6 +31,16 @@ test "pieces can be moved, exchanged and composted" {
   expect kiwi.kind == :kiwi and stall.compost_heap == [Composted { piece: kiwi, day: 2 }]
 }
 
+test "a moved piece takes its flies with it, and leaves its gas behind" {
+  before = after_days(2, [(14, :banana, 85)])
+  expect before.piece_at(14).flies() > 0 and before.air.gas[14] > 0 and before.air.gas[0] == 0
+
+  var after = copy before
+  after.swap(14, 0)
+  expect after.piece_at(0) == before.piece_at(14) and after.shelves[14] is none
+  expect after.air == before.air
+}
+
 test "one spotted banana hurries a whole shelf" {
   slot = each(1..8)
   alone = after_days(2, [(slot, :kiwi, 5)])
