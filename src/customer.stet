@@ -37,7 +37,13 @@ pub spec fn is_best_offer(wish: Wish, shelves: Shelves, slot: Slot) -> Bool {
   }
 }
 
-spec fn gap(wish: Wish, held: Piece?) -> Int {
+spec fn beats_all_earlier(wish: Wish, shelves: Shelves, slot: Slot) -> Bool {
+  every other in 0..slot {
+    if is_on_offer(wish, shelves, other) { gap(wish, shelves[slot]) < gap(wish, shelves[other]) }
+  }
+}
+
+pub spec fn gap(wish: Wish, held: Piece?) -> Int {
   piece = held else return 0
   max(piece.points() - wish.target, wish.target - piece.points())
 }
@@ -50,12 +56,15 @@ pub fn Wish.closest(self, shelves: Shelves) -> Slot? {
     none_is_on_offer(self, shelves)
   }
 
+  claim if result is some(slot) { beats_all_earlier(self, shelves, slot) }
+
   var best: Slot? = none, best_distance = 0
   for slot in 0..slot_count {
     invariant if best is some(chosen) {
       is_on_offer(self, shelves, chosen) and best_distance == gap(self, shelves[chosen])
     }
 
+    invariant if best is some(chosen) { beats_all_earlier(self, shelves, chosen) }
     invariant every seen in 0..slot {
       if is_on_offer(self, shelves, seen) {
         best is not none and best_distance <= gap(self, shelves[seen])

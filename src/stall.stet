@@ -2,10 +2,11 @@
 // module can change them.
 import ./air { Air }
 import ./calendar { Day }
-import ./customer { Customer }
+import ./customer { Customer, Wish }
 import ./flies
 import ./fruit { Celsius, Gas, Kind, Piece, Points }
 import ./layout { Shelves, Slot, Weather, slot_count }
+import ./trade
 
 pub const opening_cash = 40
 
@@ -143,8 +144,21 @@ pub fn Stall.serve(edit self, buyer: Customer, day: Day) -> Size {
   // Nobody goes home with fruit that they wouldn't accept.
   claim every index in (old @sales).size..@sales.size { buyer.wish.accepts(@sales[index].piece) }
 
+  // Nor with a piece that wasn't on display, or that's further from their wish than one they left.
+  claim every index in (old @sales).size..@sales.size {
+    was_best_choice(buyer.wish, @sales[index].piece, old @shelves, @shelves)
+  }
+
+  claim trade.at(self) == trade.at(old self).after_customer(buyer, day)
+
   var sold = 0
   while sold < buyer.count {
+    invariant trade.at(self).after_picks(buyer.count - sold, buyer, day)
+      == trade.at(old self).after_customer(buyer, day)
+    invariant every index in (old @sales).size..@sales.size {
+      was_best_choice(buyer.wish, @sales[index].piece, old @shelves, @shelves)
+    }
+
     invariant every slot in 0..slot_count {
       @shelves[slot] is none or @shelves[slot] == old @shelves[slot]
     }
@@ -154,6 +168,18 @@ pub fn Stall.serve(edit self, buyer: Customer, day: Day) -> Size {
   }
 
   sold
+}
+
+spec fn was_best_choice(wish: Wish, taken: Piece, before: Shelves, after: Shelves) -> Bool {
+  was_offered = any slot in 0..slot_count {
+    before[slot] == taken and customer.is_on_offer(wish, before, slot)
+  }
+
+  was_offered and every slot in 0..slot_count {
+    if customer.is_on_offer(wish, after, slot) {
+      customer.gap(wish, taken) <= customer.gap(wish, after[slot])
+    }
+  }
 }
 
 fn Stall.sell_one(edit self, buyer: Customer, day: Day) -> Bool {
