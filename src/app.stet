@@ -2,6 +2,7 @@
 import ./calendar { Week }
 import ./fruit { Kind }
 import ./game { Game }
+import ./history
 import ./layout { Shelves, Slot, container_of, slot_count }
 import ./news { Line }
 import ./stall
@@ -18,6 +19,8 @@ pub type App {
   pub shows_gas: Bool = false,
   pub readonly lines: List<Line> = [],
 }
+  // Nothing that the player does makes a piece less ripe, brings one back or rewrites a record.
+  claim every method { history.leads_to(old @game.stall, @game.stall) }
 
 // More than any terminal has room to show.
 const lines_kept = 500

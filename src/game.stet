@@ -2,6 +2,7 @@
 import random { Rng }
 import ./calendar { Day, Hour, Week }
 import ./fruit { Kind, Piece, Points }
+import ./history
 import ./layout { Shelves, Slot, Weather }
 import ./season { Order, Season }
 import ./stall { Stall }
@@ -37,6 +38,11 @@ pub type Game {
   pub readonly ending: Ending? = none,
   wholesaler: Rng,
 }
+  // Nothing makes a piece less ripe, brings one back or rewrites a record.
+  claim every method { history.leads_to(old @stall, @stall) }
+  claim every method {
+    (old @visits).is_prefix_of(@visits) and @season == old @season
+  }
 
 pub fn Visit.is_disappointment(self) -> Bool { @sold < @order.customer.count }
 
@@ -96,7 +102,6 @@ pub fn Game.pass_hour(edit self) -> List<Event> {
   require @ending is none
 
   // Only orders affect goodwill, and a morning's are added up before it's capped.
-  claim (old @visits).is_prefix_of(@visits)
   claim @goodwill == goodwill_after(old @goodwill, @visits[(old @visits).size..])
   claim (@ending == :goodwill_gone) == (@goodwill == 0)
 
@@ -121,7 +126,6 @@ spec fn worth(visit: Visit) -> Int {
 }
 
 fn Game.serve_orders(edit self) -> List<Event> {
-  claim (old @visits).is_prefix_of(@visits)
   claim @goodwill == goodwill_after(old @goodwill, @visits[(old @visits).size..])
 
   var events = List<Event>(), change = 0

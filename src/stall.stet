@@ -5,6 +5,7 @@ import ./calendar { Day }
 import ./customer { Customer, Wish }
 import ./flies
 import ./fruit { Celsius, Gas, Kind, Piece, Points }
+import ./history
 import ./layout { Shelves, Slot, Weather, slot_count }
 import ./trade
 
@@ -45,6 +46,8 @@ pub type Stall {
   claim @cash >= 0
   // Ripeness never goes backward.
   claim every method { none_is_greener(old @shelves, @shelves) }
+  // The same, in a form that holds over any number of steps.
+  claim every method { history.leads_to(old self, self) }
 
 spec fn copies_on(shelves: [Piece?], id: Int) -> Int {
   shelves.count(held => held is some(piece) and piece.id == id)
@@ -250,6 +253,7 @@ spec fn is_hour_older(before: Piece?, after: Piece?, temperature: Celsius, gas: 
   after is some(now)
     and now.id == was.id
     and now.kind == was.kind
+    and now.swarm >= was.swarm
     and now.ripeness
       == min(was.ripeness + fruit.pace(was.kind, temperature, gas), fruit.fully_rotten)
 }
