@@ -38,10 +38,25 @@ pub type Game {
   pub readonly ending: Ending? = none,
   wholesaler: Rng,
 }
+  // Each order's customer comes once, in the order listed, in the first hour of the order's day.
+  claim season.is_in_date_order(@season.orders)
+  claim @visits.size <= @season.orders.size
+    and every at, visit in @visits { visit.order == @season.orders[at] }
+  claim every at, order in @season.orders {
+    if at < @visits.size {
+      order.day <= @day
+    } else {
+      order.day > @day or order.day == @day and @hour == 0 and @ending is none
+    }
+  }
   // Nothing makes a piece less ripe, brings one back or rewrites a record.
   claim every method { history.leads_to(old @stall, @stall) }
   claim every method {
     (old @visits).is_prefix_of(@visits) and @season == old @season
+  }
+  // Arranging the stall takes no time, and brings no customers.
+  claim every pub method except [pass_hour] {
+    (@day, @hour, @goodwill, @visits, @ending) == old (@day, @hour, @goodwill, @visits, @ending)
   }
 
 pub fn Visit.is_disappointment(self) -> Bool { @sold < @order.customer.count }
@@ -61,6 +76,8 @@ pub fn Game.new(seed: Int) -> Game {
 }
 
 pub fn Game.start(take ahead: Season, take shop: Stall, wholesaler: Rng) -> Game {
+  proved require season.is_in_date_order(ahead.orders)
+
   Game { season: ahead, stall: shop, wholesaler }
 }
 
@@ -101,6 +118,14 @@ pub fn Game.compost(edit self, slot: Slot) -> Piece {
 pub fn Game.pass_hour(edit self) -> List<Event> {
   require @ending is none
 
+  // Everyone who's due today has come, and nobody has come early.
+  claim every at, order in @season.orders { (at < @visits.size) == (order.day <= old @day) }
+
+  // The clock moves on by one hour, unless the game ends. The season ends after 28 days.
+  spec elapsed = old @day * 24 + old @hour
+  claim @day * 24 + @hour == if @ending is none { elapsed + 1 } else { elapsed }
+  claim (@ending == :season_over) == (elapsed + 1 == 28 * 24 and @goodwill > 0)
+
   // Only orders affect goodwill, and a morning's are added up before it's capped.
   claim @goodwill == goodwill_after(old @goodwill, @visits[(old @visits).size..])
   claim (@ending == :goodwill_gone) == (@goodwill == 0)
@@ -128,8 +153,13 @@ spec fn worth(visit: Visit) -> Int {
 fn Game.serve_orders(edit self) -> List<Event> {
   claim @goodwill == goodwill_after(old @goodwill, @visits[(old @visits).size..])
 
+  claim @has_served_today()
+
   var events = List<Event>(), change = 0
-  for order in @open_orders().filter(order => order.day == @day) {
+  due = @open_orders().filter(order => order.day == @day)
+  proof due_orders_come_next(@season.orders[@visits.size..], @day)
+  for served, order in due {
+    invariant @visits.size == (old @visits).size + served
     invariant (old @visits).is_prefix_of(@visits)
     invariant change == @visits[(old @visits).size..].sum(visit => worth(visit))
 
@@ -144,6 +174,20 @@ fn Game.serve_orders(edit self) -> List<Event> {
   events
 }
 
+spec fn Game.has_served_today(self) -> Bool {
+  every at in @visits.size..@season.orders.size { @season.orders[at].day > @day }
+}
+
+proof fn due_orders_come_next(waiting: [Order], today: Day) {
+  require season.is_in_date_order(waiting), every order in waiting { order.day >= today }
+
+  spec due = waiting
+    .filter(order => calendar.week_of(order.day) == calendar.week_of(today))
+    .filter(order => order.day == today)
+  claim due.is_prefix_of(waiting)
+  claim every at, order in waiting { (at < due.size) == (order.day == today) }
+}
+
 fn spoilage(before: Shelves, after: Shelves) -> List<Event> {
   var events = List<Event>()
   for slot in 0..layout.slot_count {
@@ -156,6 +200,8 @@ fn spoilage(before: Shelves, after: Shelves) -> List<Event> {
 }
 
 fn Game.advance_clock(edit self) {
+  proved require @ending is none, @has_served_today()
+
   if @goodwill == 0 {
     @ending = :goodwill_gone
   } else if @hour + 1 < calendar.hours_per_day {
