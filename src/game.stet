@@ -6,6 +6,7 @@ import ./history
 import ./layout { Shelves, Slot, Weather }
 import ./season { Order, Season }
 import ./stall { Stall }
+import ./trade
 
 pub const most_goodwill = 10
 pub type Goodwill = Int where 0 <= it <= most_goodwill
@@ -121,6 +122,8 @@ pub fn Game.pass_hour(edit self) -> List<Event> {
   // Everyone who's due today has come, and nobody has come early.
   claim every at, order in @season.orders { (at < @visits.size) == (order.day <= old @day) }
 
+  claim has_traded_and_ripened(old self, self)
+
   // The clock moves on by one hour, unless the game ends. The season ends after 28 days.
   spec elapsed = old @day * 24 + old @hour
   claim @day * 24 + @hour == if @ending is none { elapsed + 1 } else { elapsed }
@@ -142,6 +145,27 @@ pub fn Game.pass_hour(edit self) -> List<Event> {
   events
 }
 
+// Each of the hour's customers has taken the closest pieces on display, and every other piece is
+// where it was, an hour older in that day's weather.
+spec fn has_traded_and_ripened(before: Game, after: Game) -> Bool {
+  if after.visits.size < before.visits.size { return false }
+  morning = after.visits[before.visits.size..]
+  passer = before.season.passing_at(before.day, before.hour)
+  traded = trade.at(before.stall).after_hour(morning, passer, before.day)
+  trade.at(before.stall).bears_out(morning)
+    and after.stall.sales == traded.sales
+    and after.stall.purchases == before.stall.purchases
+    and after.stall.compost_heap == before.stall.compost_heap
+    and every slot in 0..layout.slot_count {
+      stall.is_hour_older(
+        traded.shelves[slot],
+        after.stall.shelves[slot],
+        layout.temperature_at(slot, before.season.weather[before.day]),
+        after.stall.air.gas[slot],
+      )
+    }
+}
+
 spec fn goodwill_after(before: Int, morning: [Visit]) -> Int {
   max(0, min(before + morning.sum(visit => worth(visit)), 10))
 }
@@ -154,18 +178,27 @@ fn Game.serve_orders(edit self) -> List<Event> {
   claim @goodwill == goodwill_after(old @goodwill, @visits[(old @visits).size..])
 
   claim @has_served_today()
+  claim trade.at(@stall) == trade.at(old @stall).after_visits(@visits[(old @visits).size..])
+  claim trade.at(old @stall).bears_out(@visits[(old @visits).size..])
 
   var events = List<Event>(), change = 0
   due = @open_orders().filter(order => order.day == @day)
   proof due_orders_come_next(@season.orders[@visits.size..], @day)
   for served, order in due {
     invariant @visits.size == (old @visits).size + served
-    invariant (old @visits).is_prefix_of(@visits)
+    invariant (old @visits).is_prefix_of(@visits) and history.leads_to(old @stall, @stall)
     invariant change == @visits[(old @visits).size..].sum(visit => worth(visit))
+    invariant trade.at(@stall) == trade.at(old @stall).after_visits(@visits[(old @visits).size..])
+    invariant trade.at(old @stall).bears_out(@visits[(old @visits).size..])
 
     visit = Visit { order, sold: @stall.serve(order.customer, @day) }
     change += visit.goodwill_change()
+    spec earlier = @visits[(old @visits).size..]
     @visits.push(visit)
+
+    // These steps save a long search.
+    prove @visits[(old @visits).size..] == earlier + [visit]
+    proof trade.one_more_visit(trade.at(old @stall), earlier, visit)
     events.push(:visit(visit))
   }
 

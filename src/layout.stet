@@ -56,6 +56,9 @@ pub fn is_on_display(slot: Slot) -> Bool {
 }
 
 pub fn temperature_at(slot: Slot, weather: Weather) -> Celsius {
+  // The sunny tray is the first four slots, and the cooler is the last four.
+  claim result == if slot < 4 { weather + 4 } else if slot >= 20 { 7 } else { weather }
+
   match container_of(slot) {
     :sunny_tray => weather + sun_warmth
     :cooler => cooler_temperature

@@ -98,6 +98,12 @@ spec fn has_passing_terms(buyer: Customer) -> Bool {
 }
 
 pub fn Season.passing_at(self, day: Day, hour: Hour) -> Customer? {
+  claim if result is some(buyer) {
+    @passers_by.has(PasserBy { customer: buyer, day, hour })
+  } else {
+    every passer in @passers_by { passer.day != day or passer.hour != hour }
+  }
+
   @passers_by.first_where(passer => passer.day == day and passer.hour == hour)?.customer
 }
 

@@ -248,7 +248,7 @@ fn an_hour_older(before: Shelves, around: Air, weather: Weather) -> Shelves {
   after
 }
 
-spec fn is_hour_older(before: Piece?, after: Piece?, temperature: Celsius, gas: Gas) -> Bool {
+pub spec fn is_hour_older(before: Piece?, after: Piece?, temperature: Celsius, gas: Gas) -> Bool {
   was = before else return after is none
   after is some(now)
     and now.id == was.id
