@@ -1,4 +1,6 @@
 // The weekly books. They're worked out from the stall's records, and store nothing of their own.
+part proofs/books
+
 import ./calendar { Week, week_of }
 import ./fruit { Kind }
 import ./game { Game, Visit }
@@ -15,6 +17,8 @@ pub data Books {
 pub data Tally { carried: Int = 0, bought: Int = 0, sold: Int = 0, composted: Int = 0 }
 
 pub fn Books.new(played: Game, week: Week) -> Books {
+  claim is_page(played, week, result)
+
   Books {
     purchases: played.stall.purchases.filter(purchase => week_of(purchase.day) == week),
     sales: played.stall.sales.filter(sale => week_of(sale.day) == week),
@@ -25,11 +29,52 @@ pub fn Books.new(played: Game, week: Week) -> Books {
   }
 }
 
-pub fn Books.takings(self) -> Int { @sales.sum(sale => Int(sale.price)) }
+// It has all of that week's records, in order, and no others.
+spec fn is_page(played: Game, week: Int, page: Books) -> Bool {
+  page.purchases == played.stall.purchases.filter(purchase => is_in(week, purchase.day))
+    and page.sales == played.stall.sales.filter(sale => is_in(week, sale.day))
+    and page.compost == played.stall.compost_heap.filter(entry => is_in(week, entry.day))
+    and page.disappointments
+      == played.visits.filter(visit => is_in(week, visit.order.day) and is_short(visit))
+}
 
-pub fn Books.spending(self) -> Int { @purchases.sum(purchase => Int(purchase.kind.cost)) }
+spec fn is_in(week: Int, day: Int) -> Bool { 7 * week <= day < 7 * week + 7 }
+
+spec fn is_short(visit: Visit) -> Bool { visit.sold < visit.order.customer.count }
+
+pub fn Books.takings(self) -> Int {
+  claim result == takings_of(self)
+
+  @sales.sum(sale => Int(sale.price))
+}
+
+pub fn Books.spending(self) -> Int {
+  claim result == spending_of(self)
+
+  @purchases.sum(purchase => Int(purchase.kind.cost))
+}
+
+spec fn takings_of(page: Books) -> Int { page.sales.sum(sale => Int(sale.price)) }
+
+spec fn spending_of(page: Books) -> Int { page.purchases.sum(purchase => Int(purchase.kind.cost)) }
 
 pub fn Tally.new(played: Game, week: Week, kind: Kind) -> Tally {
+  claim result.carried == stock_before(played, 7 * week, kind)
+  claim result.bought
+    == played.stall.purchases.count(purchase => is_in(week, purchase.day) and purchase.kind == kind)
+  claim result.sold
+    == played.stall.sales.count(sale => is_in(week, sale.day) and sale.piece.kind == kind)
+  claim result.composted
+    == played.stall.compost_heap.count(entry => is_in(week, entry.day) and entry.piece.kind == kind)
+  claim result.in_stock() == stock_before(played, 7 * week + 7, kind)
+
+  // What this week's page says is left is what's on the shelves.
+  claim if week == played.week() {
+    result.in_stock() == stall.stock_of(played.stall.shelves, kind)
+  }
+
+  proof stock_one_more_week(played, week, kind)
+  proof stock_so_far(played, 7 * played.week() + 7, kind)
   page = Books(played, week)
   Tally {
     carried: if week == 0 { 0 } else { Tally(played, week - 1, kind).in_stock() },
@@ -40,3 +85,9 @@ pub fn Tally.new(played: Game, week: Week, kind: Kind) -> Tally {
 }
 
 pub fn Tally.in_stock(self) -> Int { @carried + @bought - @sold - @composted }
+
+spec fn stock_before(played: Game, day: Int, kind: Kind) -> Int {
+  played.stall.purchases.count(purchase => purchase.day < day and purchase.kind == kind)
+    - played.stall.sales.count(sale => sale.day < day and sale.piece.kind == kind)
+    - played.stall.compost_heap.count(entry => entry.day < day and entry.piece.kind == kind)
+}

@@ -50,6 +50,8 @@ pub type Game {
       order.day > @day or order.day == @day and @hour == 0 and @ending is none
     }
   }
+  // No record is dated in a week whose books can't be opened yet.
+  claim @stall.has_no_record_after(@day)
   // Nothing makes a piece less ripe, brings one back or rewrites a record.
   claim every method { history.leads_to(old @stall, @stall) }
   claim every method {
@@ -77,7 +79,7 @@ pub fn Game.new(seed: Int) -> Game {
 }
 
 pub fn Game.start(take ahead: Season, take shop: Stall, wholesaler: Rng) -> Game {
-  proved require season.is_in_date_order(ahead.orders)
+  proved require season.is_in_date_order(ahead.orders), shop.has_no_record_after(0)
 
   Game { season: ahead, stall: shop, wholesaler }
 }

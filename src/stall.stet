@@ -39,6 +39,13 @@ pub type Stall {
       piece.id < @purchases.size and every other in 0..slot { @shelves[other]?.id != piece.id }
     }
   }
+  // Each is the kind that was paid for, so the stock adds up kind by kind too.
+  claim every kind: Kind {
+    stock_of(@shelves, kind)
+        + @sales.count(sale => sale.piece.kind == kind)
+        + @compost_heap.count(entry => entry.piece.kind == kind)
+      == @purchases.count(purchase => purchase.kind == kind)
+  }
   claim @cash
     == opening_cash
       + @sales.sum(sale => Int(sale.price))
@@ -51,6 +58,24 @@ pub type Stall {
 
 spec fn copies_on(shelves: [Piece?], id: Int) -> Int {
   shelves.count(held => held is some(piece) and piece.id == id)
+}
+
+pub proof fn no_piece_leaves_twice(shop: Stall, id: Int) {
+  claim shop.sales.count(sale => sale.piece.id == id)
+      + shop.compost_heap.count(entry => entry.piece.id == id)
+    <= 1
+
+  prove copies_on(shop.shelves, id) >= 0
+}
+
+pub spec fn stock_of(shelves: [Piece?], kind: Kind) -> Int {
+  shelves.count(held => held is some(piece) and piece.kind == kind)
+}
+
+pub spec fn Stall.has_no_record_after(self, today: Day) -> Bool {
+  @purchases.all(purchase => purchase.day <= today)
+    and @sales.all(sale => sale.day <= today)
+    and @compost_heap.all(entry => entry.day <= today)
 }
 
 spec fn none_is_greener(before: Shelves, after: Shelves) -> Bool {
@@ -152,6 +177,7 @@ pub fn Stall.serve(edit self, buyer: Customer, day: Day) -> Size {
     was_best_choice(buyer.wish, @sales[index].piece, old @shelves, @shelves)
   }
 
+  claim every index in (old @sales).size..@sales.size { @sales[index].day == day }
   claim trade.at(self) == trade.at(old self).after_customer(buyer, day)
 
   var sold = 0
@@ -237,6 +263,7 @@ fn an_hour_older(before: Shelves, around: Air, weather: Weather) -> Shelves {
   }
 
   claim every id: Int { copies_on(result, id) == copies_on(before, id) }
+  claim every kind: Kind { stock_of(result, kind) == stock_of(before, kind) }
 
   var after = before
   for slot in 0..slot_count {
