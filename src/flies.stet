@@ -17,6 +17,12 @@ fn is_sweet(piece: Piece) -> Bool { piece.stage() is not :green | :firm }
 
 // The hundredths of a fly that the piece in this slot gains in an hour.
 pub fn arrivals(shelves: Shelves, slot: Slot, weather: Weather) -> Size {
+  // Flies breed from 80 up, wherever the fruit is. From 40 up they can come from another piece.
+  spec points = shelves[slot]?.points() else 0
+  claim if points >= 80 { result > 0 }
+  claim if points >= 40 and can_be_reached(shelves, slot, 300) { result > 0 }
+  claim if points < 40 or points < 80 and not can_be_reached(shelves, slot, 1) { result == 0 }
+
   piece = shelves[slot] else return 0
   if not is_sweet(piece) { return 0 }
 
@@ -33,6 +39,16 @@ pub fn arrivals(shelves: Shelves, slot: Slot, weather: Weather) -> Size {
 
   // Rounding up lets them breed in the cooler too, though slowly.
   (gained * fruit.liveliness(layout.temperature_at(slot, weather))).ceil_div(100)
+}
+
+// Another piece has at least this many hundredths of a fly, and they can get to this slot.
+spec fn can_be_reached(shelves: Shelves, slot: Slot, swarm: Int) -> Bool {
+  any other in 0..slot_count {
+    other != slot
+      and shelves[other] is some(source)
+      and source.swarm >= swarm
+      and (container_of(other) == container_of(slot) or layout.is_on_display(slot))
+  }
 }
 
 pub fn total(shelves: Shelves) -> Int { shelves.sum(held => held?.flies() else 0) }

@@ -77,6 +77,14 @@ test "flies breed in anything forgotten, wherever it is" {
   expect after_days(14, [(slot, each(Kind.all), 80)]).piece_at(slot).is_flyblown()
 }
 
+test "gas and flies come faster on a hot day, except in the cooler" {
+  var mild = stall_with([(14, :banana, 80), (20, :banana, 80)]), hot = copy mild
+  mild.pass_hour(20)
+  hot.pass_hour(30)
+  expect hot.air.gas[14] > mild.air.gas[14] and hot.air.gas[20] == mild.air.gas[20]
+  expect hot.piece_at(14).swarm > mild.piece_at(14).swarm and hot.piece_at(20) == mild.piece_at(20)
+}
+
 test "a stall with nothing overripe has no flies" {
   stall = after_days(3, [(4, :lemon, 50), (16, :apple, 45)])
   expect stall.piece_at(4).swarm == 0 and flies.total(stall.shelves) == 0
