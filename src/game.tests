@@ -1,6 +1,22 @@
 import ./setups { game_with, pass_hours, wanting_peaches }
 import ./season { PasserBy }
 
+test "a season opens with 7 goodwill, and five pieces paid for out of $40" (seed: Int) {
+  game = Game(seed)
+  pieces = game.stall.shelves.filter_map(held => held)
+  expect pieces.size == 5 and game.stall.cash == 40 - pieces.sum(piece => Int(piece.kind.cost))
+  expect (game.day, game.hour, game.goodwill) == (0, 0, 7)
+}
+
+test "a week's orders are posted on its Sunday, and no sooner" {
+  var game = game_with([], [(6, 1), (7, 1), (13, 1), (14, 1)])
+  expect game.open_orders().map(order => order.day) == [6]
+  _ = pass_hours(edit game, 7 * 24 - 1)
+  expect game.open_orders().is_empty()
+  _ = pass_hours(edit game, 1)
+  expect game.open_orders().map(order => order.day) == [7, 13]
+}
+
 test "the wholesaler's fruit is green" (seed: Int, kind: Kind) {
   var game = Game(seed)
   game.buy(kind, 0)

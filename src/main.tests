@@ -19,6 +19,27 @@ test "q quits, and the terminal is put back" {
   expect Stdout.out.contains("Bought a green banana") and Stdout.out.contains("use --seed ")
 }
 
+// All that's drawn and printed when the player looks at the stall and quits.
+fn glance(arguments: List<Text>) -> Text {
+  Env.arguments = arguments
+  Stdout.out.clear()
+  Stdin.after(1s, "\r")
+  Stdin.after(2s, "qy")
+  expect main() == 0
+  Stdout.out.utf8_lossy()
+}
+
+test "the seed that's printed at the end plays that season again" {
+  run_as_written()
+  first = glance([])
+  seed = first.cut_text("use --seed ").1?.trim().to_int() else panic("no seed was printed")
+  expect glance(["--seed", "{seed}"]) == first
+
+  // Only the screens are compared here, since the last line names the seed.
+  other = glance(["--seed", "{seed + 1}"])
+  expect other.cut_text("use --seed ").0 != first.cut_text("use --seed ").0
+}
+
 test "Ctrl-C isn't a success" {
   run_as_written()
   Stdin.after(1s, "\x03")
