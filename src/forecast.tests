@@ -25,6 +25,20 @@ test "a piece that's already too ripe has to be replaced, and not slowed" {
   expect outlooks([(4, 61)], [(2, 1)]) == [:to_buy(1)]
 }
 
+test "an order doesn't count on another kind, or on a piece that flies have ruined" {
+  var played = game_with([(20, 40), (21, 100)], [(13, 1)])
+  _ = pass_hours(edit played, 12 * 24)
+  played.buy(:apple, 4)
+  expect played.stall.shelves[20] is some(peach) and peach.is_flyblown() and peach.points() <= 60
+  expect Forecast(played).outlooks is [(_, :to_buy(1))]
+}
+
+test "the advice is about the piece that comes nearest" {
+  expect outlooks([(4, 5), (20, 45)], [(2, 1)]) == [:covered]
+  expect outlooks([(4, 0), (13, 40)], [(2, 1)]) == [:too_ripe]
+  expect outlooks([(4, 12), (13, 58)], [(2, 1)]) == [:too_green]
+}
+
 test "two orders don't count on one piece" {
   expect outlooks([(20, 45)], [(1, 1), (2, 1)]) == [:covered, :to_buy(1)]
   expect outlooks([(4, 30)], [(1, 1), (2, 1)]) == [:on_track, :to_buy(1)]

@@ -65,12 +65,29 @@ test "an order's outlook follows the fruit as it's moved" {
   expect screen.contains("Sat 2 peach   40-60 buy 2")
 }
 
+test "each outlook has the words that README.md gives it" {
+  expect outlook_shown(game_with([(4, 25)], [(2, 1)])) == "on track"
+  expect outlook_shown(game_with([(4, 5)], [(2, 1)])) == "too slow"
+  expect outlook_shown(game_with([(4, 42)], [(1, 1)], passing_days: [0])) == "poached"
+  expect outlook_shown(game_with([(4, 30), (5, 100), (6, 100), (7, 100)], [(2, 1)])) == "flies"
+}
+
+fn outlook_shown(take played: Game) -> Text {
+  var player = Player(played)
+  player.press("").lines()[2].cut_text("40-60").1?.trim() else panic("no order is shown")
+}
+
 test "the inspector shows a piece's present and its future" {
   var player = Player(game_with([(0, 15)], [(2, 1)]))
   screen = player.press("")
   expect screen.contains("Peach 15, green · 24° · gas 0 ppm · on display")
   expect screen.contains("Mon 20° 33   Tue 20° 52✓  Wed 20° sold")
   expect player.press("kh").contains("Empty · 7° · gas 0 ppm · out of sight")
+}
+
+test "a morning is ticked only if the order is due on it" {
+  var player = Player(game_with([(20, 45)], [(2, 1)]))
+  expect player.press("kllll").contains("Mon 20° 46   Tue 20° 47✓  Wed 20° 49   ")
 }
 
 test "the screen shows today's weather, and each coming morning's" {
