@@ -2,6 +2,7 @@
 import ./fruit { Points }
 import ./game { Game }
 import ./layout { Slot }
+import ./news
 import ./setups { game_with, pass_hours }
 
 type Player { app: App, session: ui.Session }
@@ -145,6 +146,46 @@ test "g shows who gives off gas, and who is hurried by it" {
   screen = player.press("n")
   expect screen.contains("Gas in ppm") and not screen.contains(" ×1.0")
   expect not player.press("g").contains("×")
+}
+
+test "the inspector shows the gas at the cursor" {
+  var played = game_with([(14, 80)], [])
+  _ = pass_hours(edit played, 12)
+  var player = Player(played)
+  expect player.press("").contains("gas 0 ppm") and player.press("jh").contains("gas 9 ppm")
+}
+
+test "the prices on the screen are what the till gains and loses" {
+  var player = Player(game_with([(4, 50), (5, 50)], [(0, 2)]))
+  expect player.press("").contains("Avocado $4") and player.app.game.stall.cash == 34
+  expect player.press("4").contains("sunny tray. -$4") and player.app.game.stall.cash == 30
+  expect player.press("n").contains("✓ $14") and player.app.game.stall.cash == 44
+
+  // Last week's orders make room for this week's.
+  expect not player.press("nnnnnn\r").contains("✓ $14")
+}
+
+test "a passer-by is announced until they've come, and their sale is reported" {
+  var player = Player(Game(1))
+  kinds = player.app.game.season.passers_by[..3].map(passer => passer.customer.wish.kind.name)
+  _ = player.press(" ")
+  var screen = player.wait(3)
+  expect screen.contains("Passers-by today, 40-80:") and screen.contains(kinds.join(", "))
+  screen = player.wait(1)
+  expect screen.contains(kinds[1..].join(", ")) and not screen.contains(kinds.join(", "))
+  expect news.about(:passing_sale(:kiwi)).text == "A passer-by bought 1 kiwi. +$6"
+}
+
+test "the latest news is shown however much has happened" {
+  var player = Player(game_with([], []))
+  for _ in 0..600 { player.app.compost() }
+  expect player.press("6").contains("Bought a green lemon")
+}
+
+test "opening the books or the guide pauses the day" {
+  var player = Player(game_with([], []))
+  _ = player.press(each(" bb", " ??"))
+  expect player.wait(3).contains("Sunday 8:00")
 }
 
 test "the books open after Saturday, and list sales, disappointments and compost" {

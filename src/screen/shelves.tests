@@ -23,3 +23,17 @@ test "flies are drawn on their fruit" {
   _ = pass_hours(edit played, 72)
   expect picture(played).count("*") == 4
 }
+
+test "the overlay shows each slot's own gas" {
+  var played = game_with([(14, 80)], [])
+  _ = pass_hours(edit played, 12)
+  gas = played.stall.air.gas[14]
+  expect gas / 100 == 9
+
+  // 9 ppm adds 9 / (9 + 20) to a peach's pace.
+  var frame = Frame((width, height))
+  draw(edit frame, played, shows_gas: true)
+  expect frame.text().lines()[8] == "│  0     0     0  ││  0     0     0  ││≈×1.3   9  │"
+  tinted = frame.runs()[8].filter(run => run.style.background == palette.color(haze.tint(gas)))
+  expect tinted.map(run => run.text).join("") == "≈×1.3   9  "
+}
