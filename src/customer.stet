@@ -64,7 +64,6 @@ pub fn Wish.closest(self, shelves: Shelves) -> Slot? {
       is_on_offer(self, shelves, chosen) and best_distance == gap(self, shelves[chosen])
     }
 
-    invariant if best is some(chosen) { beats_all_earlier(self, shelves, chosen) }
     invariant every seen in 0..slot {
       if is_on_offer(self, shelves, seen) {
         best is not none and best_distance <= gap(self, shelves[seen])

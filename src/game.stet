@@ -188,10 +188,8 @@ fn Game.serve_orders(edit self) -> List<Event> {
   proof due_orders_come_next(@season.orders[@visits.size..], @day)
   for served, order in due {
     invariant @visits.size == (old @visits).size + served
-    invariant (old @visits).is_prefix_of(@visits) and history.leads_to(old @stall, @stall)
     invariant change == @visits[(old @visits).size..].sum(visit => worth(visit))
     invariant trade.at(@stall) == trade.at(old @stall).after_visits(@visits[(old @visits).size..])
-    invariant trade.at(old @stall).bears_out(@visits[(old @visits).size..])
 
     visit = Visit { order, sold: @stall.serve(order.customer, @day) }
     change += visit.goodwill_change()

@@ -64,8 +64,6 @@ pub proof fn no_piece_leaves_twice(shop: Stall, id: Int) {
   claim shop.sales.count(sale => sale.piece.id == id)
       + shop.compost_heap.count(entry => entry.piece.id == id)
     <= 1
-
-  prove copies_on(shop.shelves, id) >= 0
 }
 
 pub spec fn stock_of(shelves: [Piece?], kind: Kind) -> Int {
@@ -184,9 +182,6 @@ pub fn Stall.serve(edit self, buyer: Customer, day: Day) -> Size {
   while sold < buyer.count {
     invariant trade.at(self).after_picks(buyer.count - sold, buyer, day)
       == trade.at(old self).after_customer(buyer, day)
-    invariant every index in (old @sales).size..@sales.size {
-      was_best_choice(buyer.wish, @sales[index].piece, old @shelves, @shelves)
-    }
 
     invariant every slot in 0..slot_count {
       @shelves[slot] is none or @shelves[slot] == old @shelves[slot]

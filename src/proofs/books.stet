@@ -14,7 +14,6 @@ pub proof fn each_sale_is_listed_once(played: Game, pages: [Books], sale: Sale) 
   claim pages.sum(page => page.sales.count(listed => listed.piece.id == id)) == 1
 
   stall.no_piece_leaves_twice(played.stall, id)
-  prove played.stall.sales.count(listed => listed.piece.id == id) == 1
   sum_over_pages(
     pages,
     page => page.sales.count(listed => listed.piece.id == id),
@@ -31,7 +30,6 @@ pub proof fn each_composted_piece_is_listed_once(played: Game, pages: [Books], e
   claim pages.sum(page => page.compost.count(listed => listed.piece.id == id)) == 1
 
   stall.no_piece_leaves_twice(played.stall, id)
-  prove played.stall.compost_heap.count(listed => listed.piece.id == id) == 1
   sum_over_pages(
     pages,
     page => page.compost.count(listed => listed.piece.id == id),
@@ -96,6 +94,7 @@ proof fn stock_one_more_week(played: Game, week: Week, kind: Kind) {
       - shop.sales.count(sale => is_in(week, sale.day) and sale.piece.kind == kind)
       - shop.compost_heap.count(entry => is_in(week, entry.day) and entry.piece.kind == kind)
 
+  // Each of the three records splits in the same way.
   count_one_more_week(
     shop.purchases,
     week,
@@ -116,6 +115,8 @@ proof fn stock_so_far(played: Game, end: Int, kind: Kind) {
   claim stock_before(played, end, kind) == stall.stock_of(played.stall.shelves, kind)
 
   shop = played.stall
+
+  // Nothing is dated after today, so the date rules out nothing in any of the three records.
   count_same(
     shop.purchases,
     purchase => purchase.day < end and purchase.kind == kind,
