@@ -35,22 +35,46 @@ on each coming morning, and beside each order is how it will go if you move noth
 | flies | Compost whatever is spotted or rotten |
 
 ## What's proved
-- Buying, moving, composting, selling and passing an hour never make a piece in stock less ripe.
-- In an hour, each piece gains exactly the pace for its kind, temperature and gas, until it's rotten.
-  That pace is above zero, and more warmth or more gas never lowers it.
+- Nothing that you do, and no run of hours, makes a piece less ripe, takes flies off it, brings it
+  back once it's gone, or rewrites a purchase, a sale or a composting.
+- In each hour of the season, each unsold piece stays in its slot and gains exactly the pace for its
+  kind, its gas and its container's temperature that day, until it's rotten. That pace is above
+  zero, and more warmth or more gas never lowers it. The paces themselves are only tested.
 - Each piece that a customer takes is acceptable and on display, and no other such piece is closer
-  to their wish, in the whole points shown. They leave short only if no such piece is left.
+  to their wish, in the whole points shown. A tie goes to the first in reading order. They pay their
+  price for each piece, and leave short only if no such piece is left.
+- Each order's customer comes once, in the first hour of its day, in the order listed, for as long
+  as the game lasts. They and the scheduled passers-by make all of the sales.
+- A new season's orders pay $2 a piece more than its passers-by, who each want one piece from
+  40 to 80. What's ordered, and that three pass by each day, are only tested.
+- A morning's goodwill is added up before it's capped, and nothing else changes it. The game ends
+  exactly when goodwill reaches 0 or 28 days are up.
+- Buying works whenever you have the money and the cursor's container has room. It puts the chosen
+  kind, between 4 and 12, in the cursor's slot or the next free one. A move exchanges two slots,
+  flies and all, and composting removes the chosen piece. None of them touches other fruit or gas.
 - Every piece bought is in exactly one place: in stock, sold or composted.
 - The till holds the opening cash, plus sales, less purchases, and never goes below zero.
+- The books have every sale, disappointment and composted piece once, in its own week. The weeks'
+  profits add up to the change in the till, each week starts with what the last one left, and what
+  this week has left is what's on the shelves. Laying that out on the page is only tested.
+- The rule for flies gives some to any piece from 80 up and none to a piece under 40. In between,
+  they come only from another piece, within a container or to the display. How many come, and
+  adding them to the fruit each hour, are only tested.
 
 ## What's only tested
-The temperature of each container, how gas spreads, how flies breed, which customers come and when,
-goodwill, the books, the forecast, and the screen and its keys. The tests also play whole seasons,
-which a careful keeper usually survives and a careless one doesn't. Nothing shows that all of a
-season's orders can be filled together. Number ranges and indexes are checked at run time wherever
-the compiler couldn't prove them.
+Besides what's named above: how gas is given off and spreads, the opening stock and goodwill, when
+orders are posted, the forecast, when the clock runs and pauses, which key does what, and all that's
+drawn. The tests also play whole seasons, which a careful keeper usually survives and a careless one
+doesn't. Nothing shows that all of a season's orders can be filled together.
+
+The proofs don't rule out a crash. Number ranges, indexes, and that no hour passes after the game
+has ended, are checked at run time wherever the compiler couldn't prove them.
 
 ## The code
-src/stall.stet holds the stock and most of the claims, on top of fruit, layout, air, flies and
-customer. src/game.stet runs a season on it, and books and forecast only read that. src/app.stet is
-the interface's state, src/view.stet has its keys, and src/screen/ draws it.
+src/stall.stet holds the stock, on top of fruit, layout, air, flies and customer. src/game.stet runs
+a season on it, and books and forecast only read that. src/app.stet is the interface's state,
+src/view.stet has its keys, and src/screen/ draws it.
+
+Claims stand beside the code that they're about. Three files are only for proofs: src/trade.stet is
+a plain model of selling, src/history.stet says what can never be undone, and src/proofs/books.stet
+adds up the weeks.
