@@ -26,7 +26,7 @@
   piece in reading order.
 - Trays and bowls are on display. Bags and the cooler aren't, and share no gas with other containers.
 - The sunny tray is 4° above the day's temperature, and the cooler is always 7°.
-- When a piece is moved, its flies go with it and its gas stays behind.
+- When a piece is moved, sold or composted, its flies go with it and its gas stays behind.
 - Flies breed in fruit from 80 up, even in the cooler. They spread to fruit from 40 up that's in the
   same container or on display, and never leave a piece.
 - A customer pays for each piece taken, even if the order is short. An order pays $2 a piece more

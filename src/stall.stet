@@ -177,6 +177,7 @@ pub fn Stall.serve(edit self, buyer: Customer, day: Day) -> Size {
 
   claim every index in (old @sales).size..@sales.size { @sales[index].day == day }
   claim trade.at(self) == trade.at(old self).after_customer(buyer, day)
+  claim @air == old @air
 
   var sold = 0
   while sold < buyer.count {
