@@ -32,6 +32,8 @@
 - A customer pays for each piece taken, even if the order is short. An order pays $2 a piece more
   than a passer-by does.
 - Three passers-by come each day, each for one piece from 40 to 80. They don't affect goodwill.
+- If a passer-by will buy a piece that suits an order, and no spare will do, the order's outlook is
+  "poached", even when unsuitable fruit of that kind is in stock.
 - Goodwill starts at 7 of 10. A filled order adds 1, a short one costs 1, and an empty one costs 2.
   A morning's changes are added up first, and the stall shuts at 0.
 - The till starts at $40, from which five opening pieces have been bought. New fruit arrives

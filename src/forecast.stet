@@ -62,10 +62,9 @@ fn Rehearsal.serve(edit self, order: Order) -> Outlook {
   missing = order.customer.count - @shop.serve(order.customer, order.day)
   if missing == 0 { return :on_track }
 
-  nearest = @count_on(missing, @shop.shelves.filter_map(held => held), wish)
-  lost = @count_on(missing - nearest.size, @poached, wish)
-  if nearest.size + lost.size < missing { return :to_buy(missing - nearest.size - lost.size) }
-  if not lost.is_empty() { return :poached }
+  nearest = @count_on(missing, @shop.shelves.filter_map(held => held) + @poached, wish)
+  if nearest.size < missing { return :to_buy(missing - nearest.size) }
+  if nearest.any(piece => @poached.has(piece)) { return :poached }
   fault(wish, nearest.first_where(piece => not wish.accepts(piece)) else return :covered)
 }
 
@@ -73,7 +72,7 @@ fn Rehearsal.serve(edit self, order: Order) -> Outlook {
 fn Rehearsal.count_on(edit self, count: Size, pieces: [Piece], wish: Wish) -> List<Piece> {
   var spare =
     pieces.filter(piece => @could_yet_suit(piece.id, wish) and not @set_aside.has(piece.id))
-  spare.sort_by(piece => (not wish.accepts(piece), wish.distance(piece)))
+  spare.sort_by(piece => (not wish.accepts(piece), @poached.has(piece), wish.distance(piece)))
   spare.truncate(count)
   for piece in spare { @set_aside.add(piece.id) }
   spare

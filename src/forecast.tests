@@ -20,6 +20,11 @@ test "it warns that a passer-by will take an order's fruit, unless there's a spa
   expect Forecast(game_with([(4, 42), (11, 42)], [(1, 1)], [0])).outlooks is [(_, :on_track)]
 }
 
+test "a green piece doesn't hide that warning, but a hidden spare that's right replaces it" {
+  expect Forecast(game_with([(4, 42), (11, 4)], [(1, 1)], [0])).outlooks is [(_, :poached)]
+  expect Forecast(game_with([(4, 48), (20, 41)], [(1, 1)], [0])).outlooks is [(_, :covered)]
+}
+
 test "a piece that's already too ripe has to be replaced, and not slowed" {
   expect outlooks([(4, 60)], [(2, 1)]) == [:too_ripe]
   expect outlooks([(4, 61)], [(2, 1)]) == [:to_buy(1)]
