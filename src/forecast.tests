@@ -49,6 +49,10 @@ test "two orders don't count on one piece" {
   expect outlooks([(4, 30)], [(1, 1), (2, 1)]) == [:on_track, :to_buy(1)]
 }
 
+test "an order doesn't count on the piece that keeps a later one on track" {
+  expect outlooks([(4, 20)], [(1, 1), (2, 1)]) == [:to_buy(1), :on_track]
+}
+
 test "it comes true if nothing is moved" (ripeness: [Points; 4], start: calendar.Hour) {
   peaches: List<(Slot, Points)> = [
     (0, ripeness[0]),
