@@ -1,5 +1,8 @@
+import random
+import ./customer { Customer }
 import ./fruit { Kind, Points }
 import ./layout { Slot, Weather }
+import ./season { PasserBy }
 import ./setups { game_with, pass_hours }
 
 fn outlooks(peaches: [(Slot, Points)], orders: [(Day, u8)]) -> List<Outlook> {
@@ -107,4 +110,54 @@ test "it stops at the end of the season" {
   var played = game_with([], [])
   _ = pass_hours(edit played, 25 * 24)
   expect Forecast(played).mornings.map(morning => morning.day) == [26, 27]
+}
+
+// The remaining tests draw a week of lemons, which give off no gas and so ripen independently.
+type Weekday = Int where 1 <= it <= 6
+type Count = u8 where 1 <= it <= 3
+type Target = Int where 30 <= it <= 82
+data Wanted { day: Weekday, count: Count, target: Target }
+type Orders = List<Wanted> where 1 <= it.size <= 4
+type Lemons = List<(Slot, Points)> where it.size <= 8
+
+fn wanting_lemons(count: u8, target: Points, tolerance: Points) -> Customer {
+  Customer { name: "Ida", wish: Wish { kind: :lemon, target, tolerance }, count, price: 5 }
+}
+
+fn lemon_week(lemons: [(Slot, Points)], orders: [Wanted], passing_days: [Weekday]) -> Game {
+  var shop = Stall()
+  for (slot, points) in lemons {
+    if shop.shelves[slot] is none { shop.buy(:lemon, points, slot, 0) }
+  }
+
+  ahead = Season {
+    weather: [20; calendar.season_days],
+    orders: orders.sorted_by(wanted => wanted.day).map(wanted => Order {
+      customer: wanting_lemons(wanted.count, wanted.target, 10),
+      dish: :lemonade,
+      day: wanted.day,
+    }),
+    passers_by: passing_days.map(day => PasserBy {
+      customer: wanting_lemons(1, 60, 20),
+      day,
+      hour: 3,
+    }),
+  }
+
+  Game.start(ahead, shop, random.new(1))
+}
+
+// How many of an order's pieces its outlook takes to be in stock already.
+fn counted_on(order: Order, seen: Outlook) -> Int {
+  Int(order.customer.count) - if seen is :to_buy(count) { count } else { 0 }
+}
+
+test "whoever buys what it says has a piece for each one that's ordered" (
+  lemons: Lemons,
+  orders: Orders,
+  passing_days: List<Weekday>,
+) {
+  played = lemon_week(lemons, orders, passing_days)
+  expect Forecast(played).outlooks.sum(((order, seen)) => counted_on(order, seen))
+    <= played.stall.shelves.count(held => held is not none)
 }
