@@ -19,30 +19,36 @@ pub data Morning { day: Day, shelves: Shelves }
 
 pub data Forecast { mornings: List<Morning> = [], outlooks: List<(Order, Outlook)> = [] }
 
-// `poached` are the pieces that passers-by will buy. `set_aside` has the ids of those that earlier
-// orders are counting on, so that two orders never count on the same one.
-type Rehearsal {
-  present: Shelves,
-  shop: Stall,
-  poached: List<Piece> = [],
-  set_aside: Set<Size> = Set(),
-}
+// `poached` are the pieces that passers-by have bought, and `promised` has the ids of those that
+// have gone to orders.
+type Rehearsal { shop: Stall, poached: List<Piece> = [], promised: Set<Size> = Set() }
+
+// How things stand as an order's customer leaves.
+data Outcome { order: Order, missing: Size, unsold: List<Piece>, poached: List<Piece> }
+
+// `set_aside` has the ids of the pieces that orders are counting on, so that two orders never count
+// on the same one.
+type Adviser { present: Shelves, set_aside: Set<Size> }
 
 pub fn Forecast.new(played: Game) -> Forecast {
-  var forecast = Forecast {}
-  var rehearsal = Rehearsal { present: played.stall.shelves, shop: played.stall }
+  var forecast = Forecast {}, outcomes = List<Outcome>()
+  var rehearsal = Rehearsal { shop: played.stall }
   orders = played.open_orders()
   for day in played.day..min(played.day + days_ahead + 1, calendar.season_days) {
     if day > played.day {
       forecast.mornings.push(Morning { day, shelves: rehearsal.shop.shelves })
     }
 
-    for order in orders.filter(order => order.day == day) {
-      forecast.outlooks.push((order, rehearsal.serve(order)))
-    }
+    for order in orders.filter(order => order.day == day) { outcomes.push(rehearsal.serve(order)) }
 
     first_hour = if day == played.day { played.hour } else { 0 }
     for hour in first_hour..calendar.hours_per_day { rehearsal.pass_hour(played.season, day, hour) }
+  }
+
+  // Advice has to wait until now, since a piece that's spare one day may be sold on a later one.
+  var adviser = Adviser { present: played.stall.shelves, set_aside: rehearsal.promised }
+  for outcome in outcomes {
+    forecast.outlooks.push((outcome.order, adviser.outlook(outcome)))
   }
 
   forecast
@@ -57,29 +63,42 @@ fn Rehearsal.pass_hour(edit self, ahead: Season, day: Day, hour: Hour) {
   @shop.pass_hour(ahead.weather[day])
 }
 
-fn Rehearsal.serve(edit self, order: Order) -> Outlook {
-  wish = order.customer.wish
-  missing = order.customer.count - @shop.serve(order.customer, order.day)
-  if missing == 0 { return :on_track }
+fn Rehearsal.serve(edit self, order: Order) -> Outcome {
+  sold = @shop.serve(order.customer, order.day)
+  for sale in @shop.sales.last_items(sold) { @promised.add(sale.piece.id) }
+  Outcome {
+    order,
+    missing: order.customer.count - sold,
+    unsold: @shop.shelves.filter_map(held => held),
+    poached: @poached,
+  }
+}
 
-  nearest = @count_on(missing, @shop.shelves.filter_map(held => held) + @poached, wish)
-  if nearest.size < missing { return :to_buy(missing - nearest.size) }
-  if nearest.any(piece => @poached.has(piece)) { return :poached }
+fn Adviser.outlook(edit self, outcome: Outcome) -> Outlook {
+  if outcome.missing == 0 { return :on_track }
+
+  wish = outcome.order.customer.wish
+  nearest = @count_on(outcome)
+  if nearest.size < outcome.missing { return :to_buy(outcome.missing - nearest.size) }
+  if nearest.any(piece => outcome.poached.has(piece)) { return :poached }
   fault(wish, nearest.first_where(piece => not wish.accepts(piece)) else return :covered)
 }
 
-// Sets aside up to `count` of the pieces that come nearest to the wish, and returns them.
-fn Rehearsal.count_on(edit self, count: Size, pieces: [Piece], wish: Wish) -> List<Piece> {
-  var spare =
-    pieces.filter(piece => @could_yet_suit(piece.id, wish) and not @set_aside.has(piece.id))
-  spare.sort_by(piece => (not wish.accepts(piece), @poached.has(piece), wish.distance(piece)))
-  spare.truncate(count)
+// Sets aside the pieces that come nearest to making up what's missing, and returns them.
+fn Adviser.count_on(edit self, outcome: Outcome) -> List<Piece> {
+  wish = outcome.order.customer.wish
+  var spare = outcome.unsold + outcome.poached
+  spare.retain(piece => @could_yet_suit(piece.id, wish) and not @set_aside.has(piece.id))
+  spare.sort_by(
+    piece => (not wish.accepts(piece), outcome.poached.has(piece), wish.distance(piece))
+  )
+  spare.truncate(outcome.missing)
   for piece in spare { @set_aside.add(piece.id) }
   spare
 }
 
 // Ripeness and flies never go back, so no rearranging can save a piece that's already past it.
-fn Rehearsal.could_yet_suit(self, id: Size, wish: Wish) -> Bool {
+fn Adviser.could_yet_suit(self, id: Size, wish: Wish) -> Bool {
   @present.any(
     held => held is some(piece)
       and piece.id == id
