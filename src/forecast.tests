@@ -33,6 +33,10 @@ test "a piece that's already too ripe has to be replaced, and not slowed" {
   expect outlooks([(4, 61)], [(2, 1)]) == [:to_buy(1)]
 }
 
+test "so does one that will be too ripe even in the cooler" {
+  expect outlooks([(20, 55)], [(6, 1)]) == [:to_buy(1)]
+}
+
 test "an order doesn't count on another kind, or on a piece that flies have ruined" {
   var played = game_with([(20, 40), (21, 100)], [(13, 1)])
   _ = pass_hours(edit played, 12 * 24)
