@@ -165,3 +165,31 @@ test "whoever buys what it says has a piece for each one that's ordered" (
   expect Forecast(played).outlooks.sum(((order, seen)) => counted_on(order, seen))
     <= played.stall.shelves.count(held => held is not none)
 }
+
+// How many of the lemons wouldn't be too ripe for an order, each in a cooler of its own.
+fn keepable(played: Game, order: Order) -> Size {
+  played.stall.shelves.count(held => {
+    var piece = held else return false
+    for _ in played.day * 24 + played.hour..order.day * 24 { piece = piece.ripened(7, 0) }
+    piece.points() <= order.customer.wish.target + 10 and piece.flies() < 3
+  })
+}
+
+test "it counts only on pieces that can be kept, and asks for none if there are plenty" (
+  lemons: Lemons,
+  orders: Orders,
+  hour: Hour,
+) {
+  // One more lemon is near the top of a range, where a drawn one would seldom be.
+  borderline: (Slot, Points) = (23, orders[0].target + each(7..=10))
+  var played = lemon_week([borderline] + lemons, orders, [])
+  _ = pass_hours(edit played, hour)
+
+  advice = Forecast(played).outlooks
+    .map(((order, seen)) => (keepable(played, order), counted_on(order, seen), seen))
+  for (supply, _, seen) in advice {
+    // Orders that can use no more lemons than this one all draw on the same ones, the greenest.
+    expect advice.sum(((other, count, _)) => if other <= supply { count } else { 0 }) <= supply
+    if seen is :to_buy(_) { expect supply < orders.sum(wanted => Int(wanted.count)) }
+  }
+}
