@@ -34,6 +34,8 @@
 - Three passers-by come each day, each for one piece from 40 to 80. They don't affect goodwill.
 - If a passer-by will buy a piece that suits an order, and no spare will do, the order's outlook is
   "poached", even when unsuitable fruit of that kind is in stock.
+- An outlook says "buy" when its order has too few pieces to count on. It doesn't count on another
+  order's piece, or on one that would be too ripe by the day even in the cooler.
 - Goodwill starts at 7 of 10. A filled order adds 1, a short one costs 1, and an empty one costs 2.
   A morning's changes are added up first, and the stall shuts at 0.
 - The till starts at $40, from which five opening pieces have been bought. New fruit arrives

@@ -28,7 +28,7 @@ data Outcome { order: Order, missing: Size, unsold: List<Piece>, poached: List<P
 
 // `set_aside` has the ids of the pieces that orders are counting on, so that two orders never count
 // on the same one.
-type Adviser { present: Shelves, set_aside: Set<Size> }
+type Adviser { played: read Game, set_aside: Set<Size> }
 
 pub fn Forecast.new(played: Game) -> Forecast {
   var forecast = Forecast {}, outcomes = List<Outcome>()
@@ -46,7 +46,7 @@ pub fn Forecast.new(played: Game) -> Forecast {
   }
 
   // Advice has to wait until now, since a piece that's spare one day may be sold on a later one.
-  var adviser = Adviser { present: played.stall.shelves, set_aside: rehearsal.promised }
+  var adviser = Adviser { played, set_aside: rehearsal.promised }
   for outcome in outcomes {
     forecast.outlooks.push((outcome.order, adviser.outlook(outcome)))
   }
@@ -88,7 +88,7 @@ fn Adviser.outlook(edit self, outcome: Outcome) -> Outlook {
 fn Adviser.count_on(edit self, outcome: Outcome) -> List<Piece> {
   wish = outcome.order.customer.wish
   var spare = outcome.unsold + outcome.poached
-  spare.retain(piece => @could_yet_suit(piece.id, wish) and not @set_aside.has(piece.id))
+  spare.retain(piece => @could_yet_suit(piece.id, outcome.order) and not @set_aside.has(piece.id))
   spare.sort_by(
     piece => (not wish.accepts(piece), outcome.poached.has(piece), wish.distance(piece))
   )
@@ -97,15 +97,17 @@ fn Adviser.count_on(edit self, outcome: Outcome) -> List<Piece> {
   spare
 }
 
-// Ripeness and flies never go back, so no rearranging can save a piece that's already past it.
-fn Adviser.could_yet_suit(self, id: Size, wish: Wish) -> Bool {
-  @present.any(
-    held => held is some(piece)
-      and piece.id == id
-      and piece.kind == wish.kind
-      and piece.points() <= wish.target + wish.tolerance
-      and not piece.is_flyblown()
-  )
+// Flies never leave, and a piece ripens even alone in the cooler, so no rearranging can save one
+// that would be too ripe there.
+fn Adviser.could_yet_suit(self, id: Size, order: Order) -> Bool {
+  wish = order.customer.wish
+  var piece = @played.stall.shelves.filter_map(held => held).first_where(held => held.id == id)
+    else panic("the rehearsal has a piece that isn't in stock")
+  if piece.kind != wish.kind or piece.is_flyblown() { return false }
+
+  hours = (order.day - @played.day) * calendar.hours_per_day - @played.hour
+  for _ in 0..hours { piece = piece.ripened(layout.cooler_temperature, 0) }
+  piece.points() <= wish.target + wish.tolerance
 }
 
 fn fault(wish: Wish, piece: Piece) -> Outlook {

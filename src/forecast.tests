@@ -29,12 +29,15 @@ test "a green piece doesn't hide that warning, but a hidden spare that's right r
 }
 
 test "a piece that's already too ripe has to be replaced, and not slowed" {
-  expect outlooks([(4, 60)], [(2, 1)]) == [:too_ripe]
   expect outlooks([(4, 61)], [(2, 1)]) == [:to_buy(1)]
 }
 
 test "so does one that will be too ripe even in the cooler" {
   expect outlooks([(20, 55)], [(6, 1)]) == [:to_buy(1)]
+
+  // A peach gains 2.9 points in two days there.
+  expect outlooks([(4, 58)], [(2, 1)]) == [:too_ripe]
+  expect outlooks([(4, each(59, 60))], [(2, 1)]) == [:to_buy(1)]
 }
 
 test "an order doesn't count on another kind, or on a piece that flies have ruined" {

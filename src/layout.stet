@@ -13,7 +13,7 @@ pub type Shelves = [Piece?; slot_count]
 pub type Weather = Int where 14 <= it <= 32
 
 const sun_warmth = 4
-const cooler_temperature = 7
+pub const cooler_temperature = 7
 
 // `leak` is the percentage of its gas that escapes in an hour.
 pub table Form | is_on_display: Bool | leak: u8 {
