@@ -132,6 +132,15 @@ test "fruit that's held in the cooler has to be put out on the morning" {
   expect screen.contains("✗ 0 of 1") and screen.contains("✓ $7") and screen.contains("♥♥♥♥♥·····")
 }
 
+test "on the day, it says to put out what suits, even if that won't fill the order" {
+  expect outlook_shown(game_with([(20, 50)], [(0, 2)])) == "put out!"
+  expect outlook_shown(game_with([(20, 50), (4, 10)], [(0, 2)])) == "put out!"
+}
+
+test "on the day, it's too late to buy" {
+  expect outlook_shown(game_with([(4, 50)], [(0, 3)])) == "2 short"
+}
+
 test "time never passes with a piece in hand" {
   var player = Player(game_with([(0, 50)], []))
   _ = player.press(" \r")
