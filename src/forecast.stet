@@ -11,8 +11,17 @@ import ./stall { Stall }
 const days_ahead = 6
 
 // What stands between an order and a happy customer. `covered` means that the right fruit will be
-// there, but in a bag or the cooler, and `poached` that a passer-by will get to it first.
-pub type Outlook = on_track | covered | poached | too_green | too_ripe | flyblown | to_buy(Int)
+// there, but in a bag or the cooler, and `poached` that a passer-by will get to it first. `short`
+// is for an order that's due today, when it's too late to buy or ripen anything.
+pub type Outlook =
+  | on_track
+  | covered
+  | poached
+  | too_green
+  | too_ripe
+  | flyblown
+  | to_buy(Int)
+  | short(Int)
 
 // The shelves at opening time, before any customer.
 pub data Morning { day: Day, shelves: Shelves }

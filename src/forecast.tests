@@ -196,3 +196,31 @@ test "it counts only on pieces that can be kept, and asks for none if there are 
     if seen is :to_buy(_) { expect supply < orders.sum(wanted => Int(wanted.count)) }
   }
 }
+
+test "on the day, it says to put out exactly when a hidden piece would be taken" (
+  lemons: Lemons,
+  first: Count,
+  second: Count,
+) {
+  // The ranges don't overlap, so no piece suits both.
+  orders = [
+    Wanted { day: 1, count: first, target: 60 },
+    Wanted { day: 1, count: second, target: 30 },
+  ]
+  var played = lemon_week(lemons, orders, [])
+  _ = pass_hours(edit played, 24)
+  forecast = Forecast(played)
+  hidden = played.stall.shelves[14..].filter_map(held => held)
+  _ = pass_hours(edit played, 1)
+
+  for at, (order, seen) in forecast.outlooks {
+    missing = order.customer.count - played.visits[at].sold
+    if missing == 0 {
+      expect seen == :on_track
+    } else if hidden.any(piece => order.customer.wish.accepts(piece)) {
+      expect seen == :covered
+    } else {
+      expect seen == :short(missing)
+    }
+  }
+}

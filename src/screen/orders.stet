@@ -63,5 +63,6 @@ fn advice(outlook: Outlook, is_due: Bool) -> Run {
     :too_ripe => run("too fast", :warning)
     :flyblown => run("flies", :bad)
     :to_buy(count) => run("buy {count}")
+    :short(count) => run("{count} short", :bad)
   }
 }
