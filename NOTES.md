@@ -36,6 +36,8 @@
   "poached", even when unsuitable fruit of that kind is in stock.
 - An outlook says "buy" when its order has too few pieces to count on. It doesn't count on another
   order's piece, or on one that would be too ripe by the day even in the cooler.
+- On an order's own morning, its outlook is "put out!" if it's short and a hidden piece suits it,
+  even when that won't fill it.
 - Goodwill starts at 7 of 10. A filled order adds 1, a short one costs 1, and an empty one costs 2.
   A morning's changes are added up first, and the stall shuts at 0.
 - The till starts at $40, from which five opening pieces have been bought. New fruit arrives

@@ -31,6 +31,7 @@ on each coming morning, and beside each order is how it will go if you move noth
 | too slow | Try the sunny tray, or a bag with a banana |
 | too fast | Move it away from the gas, or rest it in the cooler |
 | hidden, put out! | It's right, but in a bag or the cooler. Put it on display that morning |
+| 2 short | It's due today, so it's too late to buy or ripen any more |
 | poached | A passer-by will buy it first. Hide it, or stock a spare |
 | flies | Compost whatever is spotted or rotten |
 

@@ -88,6 +88,10 @@ fn Adviser.outlook(edit self, outcome: Outcome) -> Outlook {
 
   wish = outcome.order.customer.wish
   nearest = @count_on(outcome)
+  if outcome.order.day == @played.day {
+    return if nearest.is_empty() { :short(outcome.missing) } else { :covered }
+  }
+
   if nearest.size < outcome.missing { return :to_buy(outcome.missing - nearest.size) }
   if nearest.any(piece => outcome.poached.has(piece)) { return :poached }
   fault(wish, nearest.first_where(piece => not wish.accepts(piece)) else return :covered)
@@ -107,11 +111,12 @@ fn Adviser.count_on(edit self, outcome: Outcome) -> List<Piece> {
 }
 
 // Flies never leave, and a piece ripens even alone in the cooler, so no rearranging can save one
-// that would be too ripe there.
+// that would be too ripe there. On the day, it has to suit as it is.
 fn Adviser.could_yet_suit(self, id: Size, order: Order) -> Bool {
   wish = order.customer.wish
   var piece = @played.stall.shelves.filter_map(held => held).first_where(held => held.id == id)
     else panic("the rehearsal has a piece that isn't in stock")
+  if order.day == @played.day { return wish.accepts(piece) }
   if piece.kind != wish.kind or piece.is_flyblown() { return false }
 
   hours = (order.day - @played.day) * calendar.hours_per_day - @played.hour
