@@ -28,6 +28,12 @@ test "a green piece doesn't hide that warning, but a hidden spare that's right r
   expect Forecast(game_with([(4, 48), (20, 41)], [(1, 1)], [0])).outlooks is [(_, :covered)]
 }
 
+test "it warns of a passer-by who takes a piece on its way to suiting an order" {
+  // The first lemon would be 70 on Thursday, but is sold at 52. The second only gets to 58.
+  played = lemon_week([(4, 46), (16, 34)], [Wanted { day: 4, count: 1, target: 72 }], [1])
+  expect Forecast(played).outlooks is [(_, :poached)]
+}
+
 test "a piece that's already too ripe has to be replaced, and not slowed" {
   expect outlooks([(4, 61)], [(2, 1)]) == [:to_buy(1)]
 }
