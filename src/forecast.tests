@@ -230,3 +230,30 @@ test "on the day, it says to put out exactly when a hidden piece would be taken"
     }
   }
 }
+
+test "an order that only passers-by spoil is poached, unless a hidden spare will do" {
+  day: Weekday = each(2, 4, 6)
+  target: Target = each(30, 45, 60, 72, 82)
+  passing_days: List<Weekday> = [each(1, 3), each(1, 5)]
+
+  // In the shade a lemon gains 6 points a day, so the first will be right on target.
+  suiting = max(target - 6 * day, 0)
+  other = max(suiting + each(-30, -11, 0, 11), 0)
+  lemons: List<(Slot, Points)> = [(4, suiting), (each(8, 16), other)]
+  orders = [Wanted { day, count: 1, target }]
+
+  var quiet = lemon_week(lemons, orders, [])
+  _ = pass_hours(edit quiet, day * 24 + 1)
+  if quiet.visits[0].is_disappointment() { return }
+
+  var busy = lemon_week(lemons, orders, passing_days)
+  (order, seen) = Forecast(busy).outlooks[0]
+  _ = pass_hours(edit busy, day * 24)
+  suiting_slot = busy.stall.shelves.find_where(
+    held => held is some(piece) and order.customer.wish.accepts(piece)
+  )
+  expect seen == match suiting_slot {
+    some(slot) => if layout.is_on_display(slot) { Outlook.on_track } else { :covered }
+    none => :poached
+  }
+}
