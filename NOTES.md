@@ -32,8 +32,8 @@
 - A customer pays for each piece taken, even if the order is short. An order pays $2 a piece more
   than a passer-by does.
 - Three passers-by come each day, each for one piece from 40 to 80. They don't affect goodwill.
-- If a passer-by will buy a piece that suits an order, and no spare will do, the order's outlook is
-  "poached", even when unsuitable fruit of that kind is in stock.
+- If a passer-by will buy a piece that would suit an order on its day, and no spare will do, the
+  order's outlook is "poached", even when unsuitable fruit of that kind is in stock.
 - An outlook says "buy" when its order has too few pieces to count on. It doesn't count on another
   order's piece, or on one that would be too ripe by the day even in the cooler.
 - On an order's own morning, its outlook is "put out!" if it's short and a hidden piece suits it,

@@ -29,8 +29,8 @@ pub data Morning { day: Day, shelves: Shelves }
 pub data Forecast { mornings: List<Morning> = [], outlooks: List<(Order, Outlook)> = [] }
 
 // `poached` are the pieces that passers-by have bought, and `promised` has the ids of those that
-// have gone to orders.
-type Rehearsal { shop: Stall, poached: List<Piece> = [], promised: Set<Size> = Set() }
+// have gone to orders. `quiet` is the same stall with no passers-by.
+type Rehearsal { shop: Stall, quiet: Stall, poached: List<Piece> = [], promised: Set<Size> = Set() }
 
 // How things stand as an order's customer leaves.
 data Outcome { order: Order, missing: Size, unsold: List<Piece>, poached: List<Piece> }
@@ -41,7 +41,7 @@ type Adviser { played: read Game, set_aside: Set<Size> }
 
 pub fn Forecast.new(played: Game) -> Forecast {
   var forecast = Forecast {}, outcomes = List<Outcome>()
-  var rehearsal = Rehearsal { shop: played.stall }
+  var rehearsal = Rehearsal { shop: played.stall, quiet: played.stall }
   orders = played.open_orders()
   for day in played.day..min(played.day + days_ahead + 1, calendar.season_days) {
     if day > played.day {
@@ -70,17 +70,27 @@ fn Rehearsal.pass_hour(edit self, ahead: Season, day: Day, hour: Hour) {
   }
 
   @shop.pass_hour(ahead.weather[day])
+  @quiet.pass_hour(ahead.weather[day])
 }
 
 fn Rehearsal.serve(edit self, order: Order) -> Outcome {
   sold = @shop.serve(order.customer, order.day)
   for sale in @shop.sales.last_items(sold) { @promised.add(sale.piece.id) }
+  poached = @poached.map(piece => @if_left_alone(piece))
+  _ = @quiet.serve(order.customer, order.day)
   Outcome {
     order,
     missing: order.customer.count - sold,
     unsold: @shop.shelves.filter_map(held => held),
-    poached: @poached,
+    poached,
   }
+}
+
+// A poached piece as it would be by now, unless an earlier order would have taken it.
+fn Rehearsal.if_left_alone(self, sold: Piece) -> Piece { find(@quiet.shelves, sold.id) else sold }
+
+fn find(shelves: Shelves, id: Size) -> Piece? {
+  shelves.filter_map(held => held).first_where(piece => piece.id == id)
 }
 
 fn Adviser.outlook(edit self, outcome: Outcome) -> Outlook {
@@ -114,8 +124,8 @@ fn Adviser.count_on(edit self, outcome: Outcome) -> List<Piece> {
 // that would be too ripe there. On the day, it has to suit as it is.
 fn Adviser.could_yet_suit(self, id: Size, order: Order) -> Bool {
   wish = order.customer.wish
-  var piece = @played.stall.shelves.filter_map(held => held).first_where(held => held.id == id)
-    else panic("the rehearsal has a piece that isn't in stock")
+  var piece =
+    find(@played.stall.shelves, id) else panic("the rehearsal has a piece that isn't in stock")
   if order.day == @played.day { return wish.accepts(piece) }
   if piece.kind != wish.kind or piece.is_flyblown() { return false }
 
