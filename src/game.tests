@@ -23,6 +23,14 @@ test "the wholesaler's fruit is green" (seed: Int, kind: Kind) {
   expect game.stall.shelves[0]?.stage() == :green
 }
 
+test "a refused purchase doesn't change the fruit that the wholesaler brings next" {
+  var careful = Game(7), fumbling = Game(7)
+  expect fumbling.buy(:lemon, 4) fails :slot_taken
+  careful.buy(:lemon, 0)
+  fumbling.buy(:lemon, 0)
+  expect fumbling.stall.shelves[0] == careful.stall.shelves[0]
+}
+
 test "a customer comes once, on the day, and finds the fruit as it was at opening time" {
   var game = game_with([(4, 48)], [(1, 1)])
   expect pass_hours(edit game, 24).is_empty() and game.stall.shelves[4]?.points() == 60
