@@ -45,7 +45,7 @@ pub fn App.buy(edit self, kind: Kind) {
     is_next_free(old @game.stall.shelves, old @cursor, @cursor)
       and stall.is_purchase(old @game.stall, @game.stall, kind, @cursor, @game.day)
   } else {
-    @game.stall == old @game.stall
+    @game == old @game
   }
 
   container = container_of(@cursor)
@@ -98,7 +98,7 @@ pub fn App.put_back(edit self) { @picked = none }
 pub fn App.compost(edit self) {
   spec chosen = old @picked else old @cursor
   claim if (old @game.stall.shelves)[chosen] is none {
-    @game.stall == old @game.stall
+    @game == old @game
   } else {
     stall.is_composting(old @game.stall, @game.stall, chosen, @game.day)
   }

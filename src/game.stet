@@ -95,7 +95,7 @@ pub fn Game.open_orders(self) -> List<Order> {
 
 pub fn Game.buy(edit self, kind: Kind, slot: Slot) {
   claim fails == (old @stall.shelves[slot] is not none or old @stall.cash < kind.cost)
-  claim if fails { @stall == old @stall }
+  claim if fails { self == old self }
   claim if succeeds { stall.is_purchase(old @stall, @stall, kind, slot, @day) }
   claim if succeeds {
     @stall.shelves[slot] is some(piece) and 4 <= piece.points() <= 12
@@ -112,6 +112,7 @@ pub fn Game.swap(edit self, a: Slot, b: Slot) {
 
 pub fn Game.compost(edit self, slot: Slot) -> Piece {
   claim fails == (old @stall.shelves[slot] is none)
+  claim if fails { self == old self }
   claim if succeeds { stall.is_composting(old @stall, @stall, slot, @day) }
 
   @stall.compost(slot, @day)
