@@ -101,7 +101,9 @@ pub fn Game.buy(edit self, kind: Kind, slot: Slot) {
     @stall.shelves[slot] is some(piece) and 4 <= piece.points() <= 12
   }
 
-  @stall.buy(kind, @wholesaler.between(greenest, least_green), slot, @day)
+  var wholesaler = @wholesaler
+  @stall.buy(kind, wholesaler.between(greenest, least_green), slot, @day)
+  @wholesaler = wholesaler
 }
 
 pub fn Game.swap(edit self, a: Slot, b: Slot) {
