@@ -21,6 +21,12 @@ pub type App {
 }
   // Nothing that the player does makes a piece less ripe, brings one back or rewrites a record.
   claim every method { history.leads_to(old @game.stall, @game.stall) }
+  // The clock never runs with a piece in hand, or once the game has ended.
+  claim if @is_running { @picked is none and @game.ending is none }
+  // No other key passes time or lets a customer in.
+  claim every pub method except [tick, skip_to_morning] {
+    (@game.day, @game.hour, @game.visits) == old (@game.day, @game.hour, @game.visits)
+  }
 
 // More than any terminal has room to show.
 const lines_kept = 500
@@ -115,20 +121,43 @@ pub fn App.run_or_pause(edit self) {
 
 // Passes an hour if the clock is running. It stops each morning, before the customers are served.
 pub fn App.tick(edit self) {
+  claim if not old @is_running { self == old self }
+  claim if @game.day != old @game.day {
+    @game.day == old @game.day + 1 and @game.hour == 0 and not @is_running
+  }
+
+  claim if old @is_running and not @is_running {
+    @game.day != old @game.day or @game.ending is not none
+  }
+
   if not @is_running { return }
 
   week = @game.week()
-  for event in @game.pass_hour() { @tell(news.about(event)) }
+  events = @game.pass_hour()
+  @is_running = @game.ending is none and @game.hour != 0
+  for event in events { @tell(news.about(event)) }
   if @game.ending is not none or @game.week() != week { @open_books(week) }
-  if @game.ending is none and @game.hour == 0 {
-    @is_running = false
-    @tell(news.morning(@game))
-  }
+  if @game.ending is none and @game.hour == 0 { @tell(news.morning(@game)) }
 }
 
 pub fn App.skip_to_morning(edit self) {
+  claim not @is_running
+  claim if @game.ending is none {
+    @game.day == old @game.day + 1 and @game.hour == 0
+  } else {
+    @game.day == old @game.day
+  }
+
   if not @is_running { @run_or_pause() }
-  while @is_running { @tick() }
+  while @is_running {
+    invariant if @is_running or @game.ending is not none {
+      @game.day == old @game.day
+    } else {
+      @game.day == old @game.day + 1 and @game.hour == 0
+    }
+
+    @tick()
+  }
 }
 
 // Does nothing if there's no such week, or it hasn't begun.
