@@ -33,7 +33,8 @@ pub fn Air.after_hour(self, output: fn(Slot) -> Size) -> Air {
       hundredths += (unmixed[other] - unmixed[slot]) * mixing(slot, other)
     }
 
-    next.gas[slot] = min(hundredths / 100, fruit.saturated)
+    next.gas[slot] = Gas.of(min(hundredths / 100, fruit.saturated))
+      else panic("a slot gave away more gas than it had")
   }
 
   next

@@ -39,7 +39,7 @@ fn App.tell(edit self, take line: Line) {
 }
 
 // The cursor wraps around at the edges.
-pub fn App.move_cursor(edit self, right: Int, down: Int) {
+pub fn App.move_cursor(edit self, right: i8, down: i8) {
   column = (@cursor % layout.columns + right).floor_mod(layout.columns)
   row = (@cursor / layout.columns + down).floor_mod(layout.rows)
   @cursor = row * layout.columns + column

@@ -14,7 +14,7 @@ pub data Books {
 }
 
 // One kind's pieces in one week. `carried` were in stock as it began.
-pub data Tally { carried: Int = 0, bought: Int = 0, sold: Int = 0, composted: Int = 0 }
+pub data Tally { carried: Size = 0, bought: Size = 0, sold: Size = 0, composted: Size = 0 }
 
 pub fn Books.new(played: Game, week: Week) -> Books {
   claim is_page(played, week, result)
@@ -76,8 +76,9 @@ pub fn Tally.new(played: Game, week: Week, kind: Kind) -> Tally {
   proof stock_one_more_week(played, week, kind)
   proof stock_so_far(played, 7 * played.week() + 7, kind)
   page = Books(played, week)
+  carried = if week == 0 { 0 } else { Tally(played, week - 1, kind).in_stock() }
   Tally {
-    carried: if week == 0 { 0 } else { Tally(played, week - 1, kind).in_stock() },
+    carried: Size.of(carried) else panic("a piece left the stall before it was bought"),
     bought: page.purchases.count(purchase => purchase.kind == kind),
     sold: page.sales.count(sale => sale.piece.kind == kind),
     composted: page.compost.count(entry => entry.piece.kind == kind),

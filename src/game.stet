@@ -24,7 +24,7 @@ const opening_stock: [(Slot, Kind, Points); 5] = [
   (8, :apple, 35),
 ]
 
-pub data Visit { order: Order, sold: Size }
+pub data Visit { order: Order, sold: u8 }
 pub type Ending = season_over | goodwill_gone
 
 pub type Event = visit(Visit) | passing_sale(Kind) | rotted(Slot, Piece) | flyblown(Slot, Piece)
@@ -63,6 +63,8 @@ pub type Game {
   }
 
 pub fn Visit.is_disappointment(self) -> Bool { @sold < @order.customer.count }
+
+pub fn Visit.paid(self) -> Int { @sold * @order.customer.price }
 
 pub fn Visit.goodwill_change(self) -> Int {
   if not @is_disappointment() { 1 } else if @sold > 0 { -1 } else { -2 }
@@ -194,7 +196,7 @@ fn Game.serve_orders(edit self) -> List<Event> {
     invariant change == @visits[(old @visits).size..].sum(visit => worth(visit))
     invariant trade.at(@stall) == trade.at(old @stall).after_visits(@visits[(old @visits).size..])
 
-    visit = Visit { order, sold: @stall.serve(order.customer, @day) }
+    visit = Visit { order, sold: u8(@stall.serve(order.customer, @day)) }
     change += visit.goodwill_change()
     spec earlier = @visits[(old @visits).size..]
     @visits.push(visit)

@@ -1,6 +1,8 @@
 // ripe [--seed N]
 //
 // Runs the game on the terminal until the player quits.
+must only panic explicitly
+
 import cli
 import io
 import screen_io { ScreenIo }

@@ -67,7 +67,7 @@ pub fn about(event: Event) -> Line {
 pub fn about_visit(visit: Visit) -> Line {
   buyer = visit.order.customer
   wanted = "{pieces(buyer.count, buyer.wish.kind)} for {visit.order.dish.title}"
-  paid = "+${visit.sold * buyer.price}"
+  paid = "+${visit.paid()}"
   if not visit.is_disappointment() {
     Line { text: "{buyer.name} took {wanted}. {paid}", tone: :good }
   } else if visit.sold > 0 {

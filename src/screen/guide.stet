@@ -58,7 +58,7 @@ pub fn show() {
   panels.line([run("Press Enter to go to the stall.", :good)])
 }
 
-fn draw_kinds(edit frame: Frame, top: Int) {
+fn draw_kinds(edit frame: Frame, top: Size) {
   for index, kind in Kind.all {
     left = 1 + index * column_width
     (first, second) = character(kind)
@@ -69,7 +69,7 @@ fn draw_kinds(edit frame: Frame, top: Int) {
   }
 }
 
-fn draw_stages(edit frame: Frame, top: Int) {
+fn draw_stages(edit frame: Frame, top: Size) {
   for index in 0..Stage.all.size {
     left = 1 + index * column_width
     piece = Piece(0, :banana, index * 20)

@@ -3,6 +3,7 @@ import extra/term_ui as ui
 import extra/tui { Run }
 import /src/calendar
 import /src/forecast { Forecast, Outlook }
+import /src/fruit { Points }
 import /src/game { Game, Visit }
 import /src/season { Order }
 import ./palette { Ink, run }
@@ -38,7 +39,7 @@ fn passers_by(played: Game) {
   panels.line([run(coming.map(passer => passer.customer.wish.kind.name).join(", "))])
 }
 
-fn range(target: Int, tolerance: Int) -> Text { "{target - tolerance}-{target + tolerance}" }
+fn range(target: Points, tolerance: Points) -> Text { "{target - tolerance}-{target + tolerance}" }
 
 fn row(order: Order, ink: Ink, take status: Run) {
   wish = order.customer.wish
@@ -50,7 +51,7 @@ fn row(order: Order, ink: Ink, take status: Run) {
 fn outcome(visit: Visit) -> Run {
   buyer = visit.order.customer
   if visit.is_disappointment() { return run("✗ {visit.sold} of {buyer.count}", :bad) }
-  run("✓ ${visit.sold * buyer.price}", :good)
+  run("✓ ${visit.paid()}", :good)
 }
 
 fn advice(outlook: Outlook, is_due: Bool) -> Run {

@@ -26,12 +26,16 @@ pub fn Ink.style(self) -> Style { style(@rgb) }
 pub fn run(take text: Text, ink: Ink = :plain) -> Run { Run { text, style: ink.style() } }
 
 // The color that's `part` out of `whole` of the way from one to the other.
-pub fn blend(from: Rgb, to: Rgb, part: Int, whole: Int) -> Rgb {
-  require 0 <= part <= whole, whole > 0
+pub fn blend(from: Rgb, to: Rgb, part: Size, whole: Size) -> Rgb {
+  require part <= whole, 0 < whole <= 100
 
   (mix(from.0, to.0, part, whole), mix(from.1, to.1, part, whole), mix(from.2, to.2, part, whole))
 }
 
-fn mix(from: Int, to: Int, part: Int, whole: Int) -> u8 { u8(from + (to - from) * part / whole) }
+fn mix(from: u8, to: u8, part: Size, whole: Size) -> u8 {
+  require part <= whole, 0 < whole <= 100
+
+  u8(from + (Int(to) - from) * part / whole)
+}
 
 expect blend((0, 200, 10), (100, 0, 10), 1, 4) == (25, 150, 10)

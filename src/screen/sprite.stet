@@ -40,6 +40,8 @@ fn skin(piece: Piece) -> Rgb {
 }
 
 fn pixel(piece: Piece, x: Int, y: Int) -> Rgb? {
+  require 0 <= x < width, 0 <= y < 2 * height
+
   match pixels(piece.kind)[y][x] {
     '.' => none
     's' => (140, 95, 50)
@@ -53,7 +55,7 @@ fn pixel(piece: Piece, x: Int, y: Int) -> Rgb? {
 }
 
 // The flies move to other cells whenever `beat` changes.
-pub fn draw(edit frame: Frame, left: Int, top: Int, piece: Piece, behind: Rgb, beat: Size) {
+pub fn draw(edit frame: Frame, left: Size, top: Size, piece: Piece, behind: Rgb, beat: Size) {
   for cell in 0..width * height {
     (x, y) = (cell % width, cell / width)
     has_fly = (cell * 3 + beat + piece.id) % (width * height) < min(piece.flies(), 4)
