@@ -44,8 +44,8 @@ test "three passers-by come each day, each for one piece from 40 to 80" (seed: I
 // How ripe a green piece gets, with a green banana in the next slot.
 fn reach(kind: Kind, slot: Slot, days: Int, weather: Weather) -> Points {
   var shop = Stall()
-  shop.buy(kind, 6, slot, 0)
-  shop.buy(:banana, 6, slot + 1, 0)
+  shop.buy(kind, 4, slot, 0)
+  shop.buy(:banana, 4, slot + 1, 0)
   for _ in 0..days * 24 { shop.pass_hour(weather) }
   shop.shelves[slot]?.points() else panic("the piece is gone")
 }
