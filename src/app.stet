@@ -122,6 +122,7 @@ pub fn App.run_or_pause(edit self) {
 // Passes an hour if the clock is running. It stops each morning, before the customers are served.
 pub fn App.tick(edit self) {
   claim if not old @is_running { self == old self }
+  claim if old @is_running and @game.ending is none { @game.hour == (old @game.hour + 1) % 24 }
   claim if @game.day != old @game.day {
     @game.day == old @game.day + 1 and @game.hour == 0 and not @is_running
   }
