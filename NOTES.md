@@ -5,6 +5,13 @@
   neighborhood's goodwill runs out. It's meant for one sitting, so nothing is saved.
 - SPEC.md doesn't say what flies do. Here they make fruit unacceptable. They don't change its pace,
   since the spec lists what that depends on.
+- SPEC.md has flies breed in "anything forgotten". Here they also multiply between ripe neighbors,
+  even from a trace too small to show, after the forgotten piece is gone. Should they spread only
+  from fruit that's 80 or more? That would make the game easier.
+- In a window that's too small, `q` ends the season without asking. Should it ask, as it does
+  elsewhere?
+- Before an order's day, its outlook says "buy" even if green fruit can no longer ripen in time.
+  Should it give up on the order sooner?
 
 ## Rules that must always hold
 1. My fruit never gets less ripe, whatever I do with it.
@@ -28,7 +35,8 @@
 - The sunny tray is 4° above the day's temperature, and the cooler is always 7°.
 - When a piece is moved, sold or composted, its flies go with it and its gas stays behind.
 - Flies breed in fruit from 80 up, even in the cooler. They spread to fruit from 40 up that's in the
-  same container or on display, and never leave a piece.
+  same container or on display, and never leave a piece. It takes 0.4 flies on a piece to spread
+  within its container, and 2.4 to go further. Only whole flies are shown.
 - A customer pays for each piece taken, even if the order is short. An order pays $2 a piece more
   than a passer-by does.
 - Three passers-by come each day, each for one piece from 40 to 80. They don't affect goodwill.

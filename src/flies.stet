@@ -6,7 +6,8 @@ import ./layout { Shelves, Slot, Weather, container_of, slot_count }
 const hatch_rate = 5
 
 // How many hours it takes one fly to give rise to another at 20 °C: on its own piece, on one in the
-// same container, and on any other piece on display.
+// same container, and on any other piece on display. Each piece's share is rounded down, so it
+// takes 2.4 flies on one piece to reach another container.
 const hours_to_breed = 32
 const hours_to_cross = 40
 const hours_to_roam = 240

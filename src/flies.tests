@@ -18,6 +18,14 @@ test "they spread from 40 up, within a container or from anywhere to the display
   expect gains_flies(40, slot, source) and not gains_flies(39, slot, source)
 }
 
+test "a fly or two spread within their container, and no further" {
+  var shelves: Shelves = [none; slot_count]
+  shelves[0] = Piece(0, :lemon, 50).with_flies(each(100, 239))
+  shelves[1] = Piece(1, :lemon, 50)
+  shelves[4] = Piece(2, :lemon, 50)
+  expect arrivals(shelves, 1, 14) > 0 and arrivals(shelves, 4, 32) == 0
+}
+
 test "they don't get into a bag or the cooler from outside" {
   (slot, source) = each((14, 13), (16, 15), (19, 20), (20, 0))
   expect not gains_flies(79, slot, source)

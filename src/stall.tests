@@ -103,6 +103,18 @@ test "flies reach sweet neighbors first, and spare green or covered fruit" {
   expect stall.piece_at(10).swarm == 0 and stall.piece_at(14).swarm == 0
 }
 
+test "flies go on multiplying between ripe neighbors once the rotten piece is gone" {
+  var stall = after_days(1, [(8, :kiwi, 100), (9, :kiwi, 45), (10, :kiwi, 45)])
+  expect stall.piece_at(9).swarm < 40
+  for _ in 0..6 { stall.pass_hour(20) }
+  _ = stall.compost(8, 1)
+
+  // That's enough to spread, but too few to show.
+  expect 40 <= stall.piece_at(9).swarm < 100
+  for _ in 0..4 * 24 { stall.pass_hour(20) }
+  expect stall.piece_at(9).stage() == :ripe and stall.piece_at(9).is_flyblown()
+}
+
 test "a kiwi or an avocado does better in a bag with a banana than in the sun with one" {
   kind = each(Kind.kiwi, Kind.avocado)
   stall = after_days(3, [(0, kind, 5), (1, :banana, 5), (14, kind, 5), (15, :banana, 5)])
