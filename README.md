@@ -33,7 +33,7 @@ on each coming morning, and beside each order is how it will go if you move noth
 | hidden, put out! | It's right, but in a bag or the cooler. Put it on display that morning |
 | 2 short | It's due today, so it's too late to buy or ripen any more |
 | poached | A passer-by will buy it first. Hide it, or stock a spare |
-| flies | Compost whatever is spotted or rotten |
+| flies | Compost whatever is spotted, rotten or ruined, and keep ripe pieces apart |
 
 ## What's proved
 - Nothing that you do, and no run of hours, makes a piece less ripe, takes flies off it, brings it
@@ -50,6 +50,8 @@ on each coming morning, and beside each order is how it will go if you move noth
   40 to 80. What's ordered, and that three pass by each day, are only tested.
 - A morning's goodwill is added up before it's capped, and nothing else changes it. The game ends
   exactly when goodwill reaches 0 or 28 days are up.
+- Only the running clock, or skipping to morning, passes time. The clock stops each morning before
+  that day's first hour, and never runs with a piece in hand or after the game has ended.
 - Buying works whenever you have the money and the cursor's container has room. It puts the chosen
   kind, between 4 and 12, in the cursor's slot or the next free one. A move exchanges two slots,
   flies and all, and composting removes the chosen piece. None of them touches other fruit or gas.
@@ -64,12 +66,13 @@ on each coming morning, and beside each order is how it will go if you move noth
 
 ## What's only tested
 Besides what's named above: how gas is given off and spreads, the opening stock and goodwill, when
-orders are posted, the forecast, when the clock runs and pauses, which key does what, and all that's
-drawn. The tests also play whole seasons, which a careful keeper usually survives and a careless one
-doesn't. Nothing shows that all of a season's orders can be filled together.
+orders are posted, the forecast, that other pages pause the clock, which key does what, and all
+that's drawn. The tests also play whole seasons, which a careful keeper usually survives and a
+careless one doesn't. No test or proof shows that all of a season's orders can be filled together.
 
-The proofs don't rule out a crash. Number ranges, indexes, and that no hour passes after the game
-has ended, are checked at run time wherever the compiler couldn't prove them.
+The game's own indexes, number ranges and arithmetic are proved not to crash it. That leaves the
+libraries, six `panic` calls that each check an assumption at run time, and that skipping to morning
+and adding up the weeks come to an end.
 
 ## The code
 src/stall.stet holds the stock, on top of fruit, layout, air, flies and customer. src/game.stet runs
