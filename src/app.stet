@@ -23,7 +23,7 @@ pub type App {
   claim every method { history.leads_to(old @game.stall, @game.stall) }
   // The clock never runs with a piece in hand, or once the game has ended.
   claim if @is_running { @picked is none and @game.ending is none }
-  // No other key passes time or lets a customer in.
+  // Only the clock passes time or lets a customer in.
   claim every pub method except [tick, skip_to_morning] {
     (@game.day, @game.hour, @game.visits) == old (@game.day, @game.hour, @game.visits)
   }
