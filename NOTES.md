@@ -1,10 +1,6 @@
 # Notes
 
 ## Open questions
-- SPEC.md doesn't say how a game ends. Here a season lasts four weeks, and ends early if the
-  neighborhood's goodwill runs out. It's meant for one sitting, so nothing is saved.
-- SPEC.md doesn't say what flies do. Here they make fruit unacceptable. They don't change its pace,
-  since the spec lists what that depends on.
 - SPEC.md has flies breed in "anything forgotten". Here they also multiply between ripe neighbors,
   even from a trace too small to show, after the forgotten piece is gone. Should they spread only
   from fruit that's 80 or more? That would make the game easier.
@@ -24,6 +20,7 @@
 6. The weekly books list every sale, disappointment and composted piece, once.
 
 ## Other rules
+- A season lasts four weeks, and ends early if goodwill reaches 0. It isn't saved.
 - A week runs from Sunday to Saturday. Its orders are posted on Sunday, and its books open after
   Saturday night. Stock carries over.
 - A day runs from 8:00 to 8:00, at one temperature. The clock stops each morning, and that day's
@@ -37,6 +34,7 @@
 - Flies breed in fruit from 80 up, even in the cooler. They spread to fruit from 40 up that's in the
   same container or on display, and never leave a piece. It takes 0.4 flies on a piece to spread
   within its container, and 2.4 to go further. Only whole flies are shown.
+- Flies make fruit unacceptable, and don't change its pace.
 - A customer pays for each piece taken, even if the order is short. An order pays $2 a piece more
   than a passer-by does.
 - Three passers-by come each day, each for one piece from 40 to 80. They don't affect goodwill.
