@@ -141,6 +141,36 @@ test "on the day, it's too late to buy" {
   expect outlook_shown(game_with([(4, 50)], [(0, 3)])) == "2 short"
 }
 
+test "it doesn't say to buy what can't ripen in time, or count on it once it's bought" {
+  var player = Player(Game(8))
+  var screen = player.press("nnn")
+  expect screen.contains("Thu 1 peach   62-82 1 short")
+  expect screen.contains("Sat 1 lemon   45-65 1 short")
+  expect screen.contains("Fri 1 apple   20-40 buy 1")
+  expect screen.contains("Sat 2 lemon   22-42 buy 2")
+
+  screen = player.press("kh6")
+  expect screen.contains("Lemon 7, green · 7°")
+  expect screen.contains("Sat 1 lemon   45-65 1 short")
+  expect screen.contains("Sat 2 lemon   22-42 buy 1")
+}
+
+test "it stops saying to buy in the hour that a new piece becomes too late" {
+  var player = Player(Game(8))
+  _ = player.press("nn ")
+  var screen = player.wait(13)
+  expect screen.contains("Tuesday 21:00") and screen.contains("Thu 1 peach   62-82 buy 1")
+  screen = player.wait(1)
+  expect screen.contains("Tuesday 22:00") and screen.contains("Thu 1 peach   62-82 1 short")
+}
+
+test "an order that will be short still gets advice on the part that can be saved" {
+  var player = Player(Game(7))
+  expect player.press("nnn1n").contains("Fri 2 banana  40-60 1 short")
+  expect player.press("\rkh\r").contains("Fri 2 banana  40-60 too slow")
+  expect player.press("c").contains("Fri 2 banana  40-60 2 short")
+}
+
 test "time never passes with a piece in hand" {
   var player = Player(game_with([(0, 50)], []))
   _ = player.press(" \r")
