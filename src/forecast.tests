@@ -125,6 +125,82 @@ test "it stops at the end of the season" {
   expect Forecast(played).mornings.map(morning => morning.day) == [26, 27]
 }
 
+// One order in the first week, for any kind and in any weather, seen with this many hours to go.
+data Rush {
+  kind: Kind,
+  stock: [(Slot, Points)?; 3],
+  weather: [Weather; calendar.season_days],
+  count: Count,
+  hours: HoursToGo,
+}
+
+type HoursToGo = Int where 1 <= it <= 96
+
+fn Rush.due(self) -> Day { @hours.ceil_div(24) }
+
+// The order's range is from `lowest` to 20 more.
+fn Rush.game(self, lowest: Int) -> Game {
+  var shop = Stall()
+  for (slot, points) in @stock.filter_map(held => held) {
+    if shop.shelves[slot] is none { shop.buy(@kind, points, slot, 0) }
+  }
+
+  wish = Wish { kind: @kind, target: lowest + 10, tolerance: 10 }
+  buyer = Customer { name: "Ida", wish, count: @count, price: 5 }
+  order = Order { customer: buyer, dish: :picnic, day: @due() }
+  var played = Game.start(Season { weather: @weather, orders: [order] }, shop, random.new(1))
+  _ = pass_hours(edit played, @due() * 24 - @hours)
+  played
+}
+
+// How ripe a piece would get in the sunny tray and 99 ppm of gas.
+fn Rush.at_best(self, piece: Piece) -> Points {
+  var hurried = piece
+  for hour in @due() * 24 - @hours..@due() * 24 {
+    hurried = hurried.ripened(@weather[hour / 24] + 4, 9900)
+  }
+
+  hurried.points()
+}
+
+test "it says to buy or hurry only what isn't too late, and gives up on nothing else" (rush: Rush) {
+  // The range starts just within, or just beyond, the reach of a new piece or of one in stock.
+  fresh = Piece(0, rush.kind, 12)
+  stock = rush.game(0).stall.shelves.filter_map(held => held)
+  lowest = min(rush.at_best(each(fresh, stock.first() else fresh)) + each(0, 1), 79)
+  var played = rush.game(lowest)
+  (order, seen) = Forecast(played).outlooks[0]
+
+  usable = stock.filter(piece => {
+    var chilled = piece
+    for _ in 0..rush.hours { chilled = chilled.ripened(7, 0) }
+    rush.at_best(piece) >= lowest and chilled.points() <= lowest + 20 and piece.flies() < 3
+  })
+
+  _ = pass_hours(edit played, rush.hours)
+  amiss = played.stall.shelves
+    .filter_map(held => held)
+    .filter(
+      piece => usable.any(other => other.id == piece.id) and not order.customer.wish.accepts(piece)
+    )
+
+  lacking = rush.count - usable.size
+  if lacking > 0 and rush.at_best(fresh) >= lowest {
+    expect seen == :to_buy(lacking)
+  } else if lacking > 0 and amiss.is_empty() {
+    expect seen == :short(lacking)
+  } else if usable.size - amiss.size >= rush.count {
+    expect seen is :on_track | :covered
+  } else {
+    expect amiss.any(piece => match seen {
+      :too_green => piece.points() < lowest
+      :too_ripe => piece.points() > lowest + 20
+      :flyblown => piece.flies() >= 3
+      else => false
+    })
+  }
+}
+
 // The remaining tests draw a week of lemons, which give off no gas and so ripen independently.
 type Weekday = Int where 1 <= it <= 6
 type Count = u8 where 1 <= it <= 3
