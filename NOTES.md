@@ -6,8 +6,6 @@
   from fruit that's 80 or more? That would make the game easier.
 - In a window that's too small, `q` ends the season without asking. Should it ask, as it does
   elsewhere?
-- Before an order's day, its outlook says "buy" even if green fruit can no longer ripen in time.
-  Should it give up on the order sooner?
 
 ## Rules that must always hold
 1. My fruit never gets less ripe, whatever I do with it.
@@ -18,6 +16,7 @@
 4. Every piece that I bought is in exactly one place: in stock, sold or composted.
 5. My cash is what I started with, plus my sales, less my purchases, and I'm never in debt.
 6. The weekly books list every sale, disappointment and composted piece, once.
+7. The outlook never tells me to buy or hurry a piece that would be too late.
 
 ## Other rules
 - A season lasts four weeks, and ends early if goodwill reaches 0. It isn't saved.
@@ -40,8 +39,15 @@
 - Three passers-by come each day, each for one piece from 40 to 80. They don't affect goodwill.
 - If a passer-by will buy a piece that would suit an order on its day, and no spare will do, the
   order's outlook is "poached", even when unsuitable fruit of that kind is in stock.
-- An outlook says "buy" when its order has too few pieces to count on. It doesn't count on another
-  order's piece, or on one that would be too ripe by the day even in the cooler.
+- A piece is too late for an order if it would still be below the range when the customer comes,
+  after every remaining hour at that day's sunny tray temperature, in 99 ppm of gas.
+- An order doesn't count on another order's piece, on one that's too late or already ruined, or on
+  one that would be too ripe by the day even in the cooler.
+- With N pieces too few to count on, it says "buy N", or "N short" if a new piece at 12 would be too
+  late. "Poached", "too slow", "too fast" and "flies" replace "N short" where they apply to the
+  pieces that it does count on. "Hidden" doesn't.
+- "Flies" applies to a piece that will be in range but ruined on the order's day, even if it has no
+  flies yet.
 - On an order's own morning, its outlook is "put out!" if it's short and a hidden piece suits it,
   even when that won't fill it.
 - Goodwill starts at 7 of 10. A filled order adds 1, a short one costs 1, and an empty one costs 2.

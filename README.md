@@ -31,9 +31,14 @@ on each coming morning, and beside each order is how it will go if you move noth
 | too slow | Try the sunny tray, or a bag with a banana |
 | too fast | Move it away from the gas, or rest it in the cooler |
 | hidden, put out! | It's right, but in a bag or the cooler. Put it on display that morning |
-| 2 short | It's due today, so it's too late to buy or ripen any more |
+| 2 short | It's too late to buy or ripen that many. Have any others on display that morning |
 | poached | A passer-by will buy it first. Hide it, or stock a spare |
 | flies | Compost whatever is spotted, rotten or ruined, and keep ripe pieces apart |
+
+The outlook gives up on a piece only if it would be too green even after every remaining hour in the
+sunny tray and 99 ppm of gas, and it takes a new piece to arrive at 12. Yours will seldom do that
+well, so "buy" and "too slow" don't promise that there's time. An order that will be short says
+"poached", "too slow", "too fast" or "flies" in place of that, while the rest of it needs saving.
 
 ## What's proved
 - Nothing that you do, and no run of hours, makes a piece less ripe, takes flies off it, brings it

@@ -4,7 +4,7 @@ import ./calendar { Day, Hour }
 import ./customer { Wish }
 import ./fruit { Piece }
 import ./game { Game }
-import ./layout { Shelves }
+import ./layout { Container, Shelves }
 import ./season { Order, Season }
 import ./stall { Stall }
 
@@ -12,7 +12,7 @@ const days_ahead = 6
 
 // What stands between an order and a happy customer. `covered` means that the right fruit will be
 // there, but in a bag or the cooler, and `poached` that a passer-by will get to it first. `short`
-// is for an order that's due today, when it's too late to buy or ripen anything.
+// means that there are too few pieces, and that it's too late to buy more.
 pub type Outlook =
   | on_track
   | covered
@@ -102,9 +102,17 @@ fn Adviser.outlook(edit self, outcome: Outcome) -> Outlook {
     return if nearest.is_empty() { :short(outcome.missing) } else { :covered }
   }
 
-  if nearest.size < outcome.missing { return :to_buy(outcome.missing - nearest.size) }
+  lacking = outcome.missing - nearest.size
+  ripest_new = Piece(0, wish.kind, game.least_green)
+  if lacking > 0 and not @is_too_late(ripest_new, outcome.order) { return :to_buy(lacking) }
+
+  // Part of an order is still worth saving.
   if nearest.any(piece => outcome.poached.has(piece)) { return :poached }
-  fault(wish, nearest.first_where(piece => not wish.accepts(piece)) else return :covered)
+  if nearest.first_where(piece => not wish.accepts(piece)) is some(piece) {
+    return fault(wish, piece)
+  }
+
+  if lacking > 0 { :short(lacking) } else { :covered }
 }
 
 // Sets aside the pieces that come nearest to making up what's missing, and returns them.
@@ -127,11 +135,26 @@ fn Adviser.could_yet_suit(self, id: Size, order: Order) -> Bool {
   var piece =
     find(@played.stall.shelves, id) else panic("the rehearsal has a piece that isn't in stock")
   if order.day == @played.day { return wish.accepts(piece) }
-  if piece.kind != wish.kind or piece.is_flyblown() { return false }
+  if piece.kind != wish.kind or piece.is_flyblown() or @is_too_late(piece, order) { return false }
 
   hours = (order.day - @played.day) * calendar.hours_per_day - @played.hour
   for _ in 0..hours { piece = piece.ripened(layout.cooler_temperature, 0) }
   piece.points() <= wish.target + wish.tolerance
+}
+
+// It would still be too green after every remaining hour in the sunny tray and the thickest gas.
+fn Adviser.is_too_late(self, piece: Piece, order: Order) -> Bool {
+  var hurried = piece
+  for day in @played.day..order.day {
+    sunny = layout.temperature_at(Container.sunny_tray.first, @played.season.weather[day])
+    first_hour = if day == @played.day { @played.hour } else { 0 }
+    for _ in first_hour..calendar.hours_per_day {
+      hurried = hurried.ripened(sunny, fruit.saturated)
+    }
+  }
+
+  wish = order.customer.wish
+  hurried.points() < wish.target - wish.tolerance
 }
 
 fn fault(wish: Wish, piece: Piece) -> Outlook {

@@ -153,30 +153,39 @@ fn Rush.game(self, lowest: Int) -> Game {
   played
 }
 
-// How ripe a piece would get in the sunny tray and 99 ppm of gas.
-fn Rush.at_best(self, piece: Piece) -> Points {
+// How ripe a piece would be on that morning, if it waited in the sunny tray and 99 ppm of gas.
+fn at_best(played: Game, piece: Piece, day: Day) -> Points {
   var hurried = piece
-  for hour in @due() * 24 - @hours..@due() * 24 {
-    hurried = hurried.ripened(@weather[hour / 24] + 4, 9900)
+  for hour in played.day * 24 + played.hour..day * 24 {
+    hurried = hurried.ripened(played.season.weather[hour / 24] + 4, 9900)
   }
 
   hurried.points()
 }
 
+fn is_in_time(played: Game, piece: Piece, order: Order) -> Bool {
+  at_best(played, piece, order.day) >= order.customer.wish.target - 10
+}
+
+// The pieces that wouldn't be too ripe for an order, each in a cooler of its own.
+fn keepable(played: Game, order: Order) -> List<Piece> {
+  played.stall.shelves.filter_map(held => held).filter(piece => {
+    var chilled = piece
+    for _ in played.day * 24 + played.hour..order.day * 24 { chilled = chilled.ripened(7, 0) }
+    chilled.points() <= order.customer.wish.target + 10 and piece.flies() < 3
+  })
+}
+
 test "it says to buy or hurry only what isn't too late, and gives up on nothing else" (rush: Rush) {
   // The range starts just within, or just beyond, the reach of a new piece or of one in stock.
   fresh = Piece(0, rush.kind, 12)
-  stock = rush.game(0).stall.shelves.filter_map(held => held)
-  lowest = min(rush.at_best(each(fresh, stock.first() else fresh)) + each(0, 1), 79)
+  now = rush.game(0)
+  stock = now.stall.shelves.filter_map(held => held)
+  lowest = min(at_best(now, each(fresh, stock.first() else fresh), rush.due()) + each(0, 1), 79)
   var played = rush.game(lowest)
   (order, seen) = Forecast(played).outlooks[0]
 
-  usable = stock.filter(piece => {
-    var chilled = piece
-    for _ in 0..rush.hours { chilled = chilled.ripened(7, 0) }
-    rush.at_best(piece) >= lowest and chilled.points() <= lowest + 20 and piece.flies() < 3
-  })
-
+  usable = keepable(played, order).filter(piece => is_in_time(played, piece, order))
   _ = pass_hours(edit played, rush.hours)
   amiss = played.stall.shelves
     .filter_map(held => held)
@@ -185,7 +194,7 @@ test "it says to buy or hurry only what isn't too late, and gives up on nothing 
     )
 
   lacking = rush.count - usable.size
-  if lacking > 0 and rush.at_best(fresh) >= lowest {
+  if lacking > 0 and is_in_time(now, fresh, order) {
     expect seen == :to_buy(lacking)
   } else if lacking > 0 and amiss.is_empty() {
     expect seen == :short(lacking)
@@ -236,9 +245,33 @@ fn lemon_week(lemons: [(Slot, Points)], orders: [Wanted], passing_days: [Weekday
   Game.start(ahead, shop, random.new(1))
 }
 
-// How many of an order's pieces its outlook takes to be in stock already.
-fn counted_on(order: Order, seen: Outlook) -> Int {
-  Int(order.customer.count) - if seen is :to_buy(count) { count } else { 0 }
+test "a piece that's too late for one order is left for the next" {
+  orders = [Wanted { day: 1, count: 1, target: 60 }, Wanted { day: 4, count: 1, target: 40 }]
+  expect Forecast(lemon_week([(20, 10)], orders, [])).outlooks is [(_, :short(1)), (_, :too_green)]
+}
+
+test "any trouble with an order's other pieces is shown in place of short, but hidden isn't" {
+  (lemons, passing_days, expected): (Lemons, List<Weekday>, Outlook) = each(
+    ([(4, 48)], [], :short(1)),
+    ([(16, 48)], [], :short(1)),
+    ([(4, 48)], [1], :poached),
+    ([(20, 40)], [], :too_green),
+    ([(0, 60)], [], :too_ripe),
+    ([(4, 48), (5, 100), (6, 100)], [], :flyblown),
+  )
+  played = lemon_week(lemons, [Wanted { day: 2, count: 2, target: 60 }], passing_days)
+  expect Forecast(played).outlooks[0].1 == expected
+}
+
+// How many of an order's pieces its outlook takes to be in stock already. Once it's too late to
+// buy, advice may be about as little as one.
+fn counted_on(played: Game, order: Order, seen: Outlook) -> Int {
+  ordered = Int(order.customer.count)
+  match seen {
+    :to_buy(lacking) | :short(lacking) => ordered - lacking
+    :on_track | :covered => ordered
+    else => if is_in_time(played, Piece(0, :lemon, 12), order) { ordered } else { 1 }
+  }
 }
 
 test "whoever buys what it says has a piece for each one that's ordered" (
@@ -247,17 +280,8 @@ test "whoever buys what it says has a piece for each one that's ordered" (
   passing_days: List<Weekday>,
 ) {
   played = lemon_week(lemons, orders, passing_days)
-  expect Forecast(played).outlooks.sum(((order, seen)) => counted_on(order, seen))
+  expect Forecast(played).outlooks.sum(((order, seen)) => counted_on(played, order, seen))
     <= played.stall.shelves.count(held => held is not none)
-}
-
-// How many of the lemons wouldn't be too ripe for an order, each in a cooler of its own.
-fn keepable(played: Game, order: Order) -> Size {
-  played.stall.shelves.count(held => {
-    var piece = held else return false
-    for _ in played.day * 24 + played.hour..order.day * 24 { piece = piece.ripened(7, 0) }
-    piece.points() <= order.customer.wish.target + 10 and piece.flies() < 3
-  })
 }
 
 test "it counts only on pieces that can be kept, and asks for none if there are plenty" (
@@ -270,12 +294,15 @@ test "it counts only on pieces that can be kept, and asks for none if there are 
   var played = lemon_week([borderline] + lemons, orders, [])
   _ = pass_hours(edit played, hour)
 
-  advice = Forecast(played).outlooks
-    .map(((order, seen)) => (keepable(played, order), counted_on(order, seen), seen))
-  for (supply, _, seen) in advice {
-    // Orders that can use no more lemons than this one all draw on the same ones, the greenest.
-    expect advice.sum(((other, count, _)) => if other <= supply { count } else { 0 }) <= supply
-    if seen is :to_buy(_) { expect supply < orders.sum(wanted => Int(wanted.count)) }
+  advice = Forecast(played).outlooks.map(((order, seen)) => (order, seen, keepable(played, order)))
+  for (order, seen, supply) in advice {
+    // Orders that can keep no more lemons than this one all draw on the same ones, the greenest.
+    rivals = advice.filter(((_, _, other)) => other.size <= supply.size)
+    expect rivals.sum(((rival, its, _)) => counted_on(played, rival, its)) <= supply.size
+    if seen is :to_buy(_) | :short(_) {
+      expect supply.count(piece => is_in_time(played, piece, order))
+        < orders.sum(wanted => Int(wanted.count))
+    }
   }
 }
 

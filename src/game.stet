@@ -13,7 +13,7 @@ pub type Goodwill = Int where 0 <= it <= most_goodwill
 
 // How green the wholesaler's fruit is.
 const greenest = 4
-const least_green = 12
+pub const least_green = 12
 
 // The first Sunday starts with a chain reaction already under way. It's paid for from the till.
 const opening_stock: [(Slot, Kind, Points); 5] = [

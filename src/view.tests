@@ -166,7 +166,12 @@ test "it stops saying to buy in the hour that a new piece becomes too late" {
 
 test "an order that will be short still gets advice on the part that can be saved" {
   var player = Player(Game(7))
-  expect player.press("nnn1n").contains("Fri 2 banana  40-60 1 short")
+
+  // The banana will be 44, but with three flies, unless two of the ruined pieces are composted.
+  expect player.press("nnn1n").contains("Fri 2 banana  40-60 flies")
+  var tidy = Player(player.app.game)
+  expect tidy.press("hhchc").contains("Fri 2 banana  40-60 1 short")
+
   expect player.press("\rkh\r").contains("Fri 2 banana  40-60 too slow")
   expect player.press("c").contains("Fri 2 banana  40-60 2 short")
 }
