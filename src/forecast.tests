@@ -34,6 +34,21 @@ test "it warns of a passer-by who takes a piece on its way to suiting an order" 
   expect Forecast(played).outlooks is [(_, :poached)]
 }
 
+test "it warns of a poached piece that an earlier order would otherwise have taken" {
+  lemons: Lemons = [(4, 46), (11, 39), (16, 34)]
+  orders = [Wanted { day: 2, count: 1, target: 56 }, Wanted { day: 4, count: 1, target: 72 }]
+  expect Forecast(lemon_week(lemons, orders, [])).outlooks is [(_, :on_track), (_, :on_track)]
+  expect Forecast(lemon_week(lemons, orders, [1])).outlooks is [(_, :on_track), (_, :poached)]
+}
+
+test "the warning goes to the order that the piece suits, not one that could hurry it" {
+  // The lemon would be 58 on Tuesday, and 70 on Thursday.
+  orders = [Wanted { day: 2, count: 1, target: 72 }, Wanted { day: 4, count: 1, target: 72 }]
+  expect Forecast(lemon_week([(4, 46)], orders, [])).outlooks is [(_, :short(1)), (_, :on_track)]
+  played = lemon_week([(4, 46)], orders, [each(1, 3)])
+  expect Forecast(played).outlooks is [(_, :short(1)), (_, :poached)]
+}
+
 test "a piece that's already too ripe has to be replaced, and not slowed" {
   expect outlooks([(4, 61)], [(2, 1)]) == [:to_buy(1)]
 }
