@@ -375,3 +375,40 @@ test "an order that only passers-by spoil is poached, unless a hidden spare will
     none => :poached
   }
 }
+
+// A lemon that passers-by will soon want, and an order that's aimed at about where one will get to.
+type Tempting = Int where 25 <= it <= 50
+type Offset = Int where -14 <= it <= 14
+type Which = Int where 0 <= it < 3
+data Aimed { day: Weekday, lemon: Which, offset: Offset }
+
+test "among several orders, a poached piece that suits one is never passed over" (
+  ripeness: [Tempting; 3],
+  aims: [Aimed; 3],
+  passing_days: [Weekday; 2],
+) {
+  lemons: Lemons = [(4, ripeness[0]), (11, ripeness[1]), (16, ripeness[2])]
+  untouched = Forecast(lemon_week(lemons, [], [])).mornings
+  orders = aims.map(aim => Wanted {
+    day: aim.day,
+    count: 1,
+    target: (ripeness[aim.lemon] + 6 * aim.day + aim.offset).clamp(30, 82),
+  })
+
+  var played = lemon_week(lemons, orders, passing_days[..each(1, 2)])
+  advice = Forecast(played).outlooks
+
+  // Play the week out, and note the orders that each passer-by's lemon would have suited.
+  while played.day < 6 {
+    if not played.pass_hour().has(:passing_sale(:lemon)) { continue }
+    sale = played.stall.sales.last() else panic("the sale wasn't recorded")
+    suited = advice.filter(((order, _)) => {
+      piece = find(untouched[order.day - 1].shelves, sale.piece.id) else panic("it has vanished")
+      order.day > sale.day and order.customer.wish.accepts(piece)
+    })
+
+    // One of them is warned, unless they all have a spare.
+    expect suited.any(((_, seen)) => seen == :poached)
+      or suited.all(((_, seen)) => seen is :on_track | :covered)
+  }
+}
