@@ -38,7 +38,9 @@
   than a passer-by does.
 - Three passers-by come each day, each for one piece from 40 to 80. They don't affect goodwill.
 - If a passer-by will buy a piece that would suit an order on its day, and no spare will do, the
-  order's outlook is "poached", even when unsuitable fruit of that kind is in stock.
+  order's outlook is "poached", even when unsuitable fruit of that kind is in stock. Only "buy"
+  comes first. The piece is judged as if no passer-by came, and earlier orders took the same pieces
+  as they really will. If it would suit two orders, the first that needs it gets the warning.
 - A piece is too late for an order if it would still be below the range when the customer comes,
   after every remaining hour at that day's sunny tray temperature, in 99 ppm of gas.
 - An order doesn't count on another order's piece, on one that's too late or already ruined, or on

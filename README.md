@@ -76,7 +76,7 @@ that's drawn. The tests also play whole seasons, which a careful keeper usually 
 careless one doesn't. No test or proof shows that all of a season's orders can be filled together.
 
 The game's own indexes, number ranges and arithmetic are proved not to crash it. That leaves the
-libraries, six `panic` calls that each check an assumption at run time, and that skipping to morning
+libraries, seven `panic` calls that each check an assumption at run time, and that skipping to morning
 and adding up the weeks come to an end.
 
 ## The code

@@ -28,16 +28,20 @@ pub data Morning { day: Day, shelves: Shelves }
 
 pub data Forecast { mornings: List<Morning> = [], outlooks: List<(Order, Outlook)> = [] }
 
-// `poached` are the pieces that passers-by have bought, and `promised` has the ids of those that
-// have gone to orders. `quiet` is the same stall with no passers-by.
-type Rehearsal { shop: Stall, quiet: Stall, poached: List<Piece> = [], promised: Set<Size> = Set() }
+// `promised` has the ids of the pieces that have gone to orders. `quiet` is the same stall, but
+// still has the pieces that passers-by have bought.
+type Rehearsal { shop: Stall, quiet: Stall, promised: Set<Size> = Set() }
 
-// How things stand as an order's customer leaves.
+// How things stand as an order's customer leaves. `poached` are the pieces that passers-by have
+// bought, as they would be by now.
 data Outcome { order: Order, missing: Size, unsold: List<Piece>, poached: List<Piece> }
 
-// `set_aside` has the ids of the pieces that orders are counting on, so that two orders never count
-// on the same one.
-type Adviser { played: read Game, set_aside: Set<Size> }
+// `turn` is the position of the order that counts on a piece, and `suits` says whether its customer
+// would accept the piece as things stand.
+data Hold { turn: Size, suits: Bool }
+
+// `holds` is by the piece's id, so that two orders never count on the same one.
+type Adviser { played: read Game, promised: Set<Size>, holds: Map<Size, Hold> = Map() }
 
 pub fn Forecast.new(played: Game) -> Forecast {
   var forecast = Forecast {}, outcomes = List<Outcome>()
@@ -55,20 +59,19 @@ pub fn Forecast.new(played: Game) -> Forecast {
   }
 
   // Advice has to wait until now, since a piece that's spare one day may be sold on a later one.
-  var adviser = Adviser { played, set_aside: rehearsal.promised }
-  for outcome in outcomes {
-    forecast.outlooks.push((outcome.order, adviser.outlook(outcome)))
+  var adviser = Adviser { played, promised: rehearsal.promised }
+  for turn, outcome in outcomes { _ = adviser.count_on(turn, outcome) }
+
+  // Each order chooses again here, in case a later one has taken a piece from it.
+  for turn, outcome in outcomes {
+    forecast.outlooks.push((outcome.order, adviser.outlook(turn, outcome)))
   }
 
   forecast
 }
 
 fn Rehearsal.pass_hour(edit self, ahead: Season, day: Day, hour: Hour) {
-  if ahead.passing_at(day, hour) is some(passer) {
-    sold = @shop.serve(passer, day)
-    for sale in @shop.sales.last_items(sold) { @poached.push(sale.piece) }
-  }
-
+  if ahead.passing_at(day, hour) is some(passer) { _ = @shop.serve(passer, day) }
   @shop.pass_hour(ahead.weather[day])
   @quiet.pass_hour(ahead.weather[day])
 }
@@ -76,28 +79,33 @@ fn Rehearsal.pass_hour(edit self, ahead: Season, day: Day, hour: Hour) {
 fn Rehearsal.serve(edit self, order: Order) -> Outcome {
   sold = @shop.serve(order.customer, order.day)
   for sale in @shop.sales.last_items(sold) { @promised.add(sale.piece.id) }
-  poached = @poached.map(piece => @if_left_alone(piece))
-  _ = @quiet.serve(order.customer, order.day)
+
+  // If the customer chose again at the quiet stall, they might take a poached piece instead.
+  for slot in 0..layout.slot_count {
+    if @quiet.shelves[slot] is some(piece) and @promised.has(piece.id) {
+      _ = @quiet.compost(slot, order.day) catch _ { panic("a full slot was found empty") }
+    }
+  }
+
   Outcome {
     order,
     missing: order.customer.count - sold,
     unsold: @shop.shelves.filter_map(held => held),
-    poached,
+    poached: @quiet.shelves
+      .filter_map(held => held)
+      .filter(piece => find(@shop.shelves, piece.id) is none),
   }
 }
-
-// A poached piece as it would be by now, unless an earlier order would have taken it.
-fn Rehearsal.if_left_alone(self, sold: Piece) -> Piece { find(@quiet.shelves, sold.id) else sold }
 
 fn find(shelves: Shelves, id: Size) -> Piece? {
   shelves.filter_map(held => held).first_where(piece => piece.id == id)
 }
 
-fn Adviser.outlook(edit self, outcome: Outcome) -> Outlook {
+fn Adviser.outlook(edit self, turn: Size, outcome: Outcome) -> Outlook {
   if outcome.missing == 0 { return :on_track }
 
   wish = outcome.order.customer.wish
-  nearest = @count_on(outcome)
+  nearest = @count_on(turn, outcome)
   if outcome.order.day == @played.day {
     return if nearest.is_empty() { :short(outcome.missing) } else { :covered }
   }
@@ -116,16 +124,26 @@ fn Adviser.outlook(edit self, outcome: Outcome) -> Outlook {
 }
 
 // Sets aside the pieces that come nearest to making up what's missing, and returns them.
-fn Adviser.count_on(edit self, outcome: Outcome) -> List<Piece> {
+fn Adviser.count_on(edit self, turn: Size, outcome: Outcome) -> List<Piece> {
   wish = outcome.order.customer.wish
   var spare = outcome.unsold + outcome.poached
-  spare.retain(piece => @could_yet_suit(piece.id, outcome.order) and not @set_aside.has(piece.id))
+  spare.retain(
+    piece => @is_available(piece, turn, outcome) and @could_yet_suit(piece.id, outcome.order)
+  )
   spare.sort_by(
     piece => (not wish.accepts(piece), outcome.poached.has(piece), wish.distance(piece))
   )
   spare.truncate(outcome.missing)
-  for piece in spare { @set_aside.add(piece.id) }
+  for piece in spare { @holds[piece.id] = Hold { turn, suits: wish.accepts(piece) } }
   spare
+}
+
+// An order that loses a suitable piece to a passer-by has to be warned, so it takes that piece from
+// one that it doesn't suit.
+fn Adviser.is_available(self, piece: Piece, turn: Size, outcome: Outcome) -> Bool {
+  hold = @holds.get(piece.id) else return not @promised.has(piece.id)
+  hold.turn == turn
+    or not hold.suits and outcome.poached.has(piece) and outcome.order.customer.wish.accepts(piece)
 }
 
 // Flies never leave, and a piece ripens even alone in the cooler, so no rearranging can save one
