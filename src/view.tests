@@ -54,7 +54,23 @@ test "a small terminal gets an explanation" {
   var player = Player(game_with([], []))
   player.session.resize((79, 24))
   expect player.press("1").contains("needs 80 columns") and player.kind_at(0) is none
+}
+
+test "q asks first in a small terminal too, and the question outlasts a resize" {
+  var player = Player(Game(7))
+  _ = player.press("n")
+  player.session.resize((79, 24))
+  expect player.press("q").contains("Pack up the stall?") and not player.session.has_quit()
+  expect player.press("n").contains("needs 80 columns")
+  player.session.resize((80, 24))
+  screen = player.press("")
+  expect screen.contains("Monday 8:00") and screen.contains("$27") and screen.contains("outlook")
+
+  player.session.resize((79, 24))
   _ = player.press("q")
+  player.session.resize((80, 24))
+  expect player.press("").contains("Pack up the stall?") and not player.session.has_quit()
+  _ = player.press("y")
   expect player.session.has_quit()
 }
 
