@@ -4,8 +4,6 @@
 - SPEC.md has flies breed in "anything forgotten". Here they also multiply between ripe neighbors,
   even from a trace too small to show, after the forgotten piece is gone. Should they spread only
   from fruit that's 80 or more? That would make the game easier.
-- In a window that's too small, `q` ends the season without asking. Should it ask, as it does
-  elsewhere?
 
 ## Rules that must always hold
 1. My fruit never gets less ripe, whatever I do with it.
@@ -17,6 +15,7 @@
 5. My cash is what I started with, plus my sales, less my purchases, and I'm never in debt.
 6. The weekly books list every sale, disappointment and composted piece, once.
 7. The outlook never tells me to buy or hurry a piece that would be too late.
+8. `q` never ends an unfinished season without my `y`.
 
 ## Other rules
 - A season lasts four weeks, and ends early if goodwill reaches 0. It isn't saved.
@@ -56,3 +55,6 @@
   A morning's changes are added up first, and the stall shuts at 0.
 - The till starts at $40, from which five opening pieces have been bought. New fruit arrives
   between 4 and 12, in the cursor's slot or the next free one in that container.
+- `q` asks first in a window of any size: `y` quits, and `n` or Esc goes back to the stall, even
+  where the question doesn't fit. Resizing neither answers nor drops it. Once the season has ended,
+  `q` quits at once.

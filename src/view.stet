@@ -20,7 +20,7 @@ const hour_length = 120ms
 
 pub fn show(edit app: App) {
   ui.with_size((columns, rows) => {
-    if columns < screen_columns or rows < screen_rows { return too_small() }
+    if columns < screen_columns or rows < screen_rows { return too_small(edit app) }
     ui.row(height: :fill, style: Ink.plain.style(), () => {
       ui.spacer()
       ui.column(width: :fixed(screen_columns), () => match app.page {
@@ -35,11 +35,12 @@ pub fn show(edit app: App) {
   })
 }
 
-fn too_small() {
+fn too_small(edit app: App) {
+  if app.page == :quitting { return quit_question(edit app) }
   ui.text(
     "The stall needs {screen_columns} columns and {screen_rows} rows. Enlarge the window, or press q to quit."
   )
-  if is_typed('q') { ui.quit() }
+  quit_key(edit app)
 }
 
 fn is_typed(char: Char) -> Bool { ui.is_pressed(:char(char)) }
@@ -121,6 +122,10 @@ fn guide_screen(edit app: App) {
 
 fn shared_keys(edit app: App) {
   if is_typed('?') { app.open_guide() }
+  quit_key(edit app)
+}
+
+fn quit_key(edit app: App) {
   if is_typed('q') {
     if app.game.ending is none { app.ask_to_quit() } else { ui.quit() }
   }
@@ -130,9 +135,13 @@ fn quitting_screen(edit app: App) {
   panels.header(app.game)
   stall_picture(app)
   ui.spacer()
-  panels.line([palette.run("Pack up the stall? The season isn't saved.")])
-  panels.keys([("y", "quit"), ("n", "keep playing")])
+  quit_question(edit app)
   ui.spacer()
+}
+
+fn quit_question(edit app: App) {
+  ui.text("Pack up the stall? The season isn't saved.", style: Ink.plain.style())
+  panels.keys([("y", "quit"), ("n", "keep playing")])
   if is_typed('y') { ui.quit() }
   if is_either(:escape, 'n') { app.go_back() }
 }
