@@ -215,6 +215,25 @@ test "the inspector shows the gas at the cursor" {
   expect player.press("").contains("gas 0 ppm") and player.press("jh").contains("gas 9 ppm")
 }
 
+test "a piece that spreads flies, but has no whole one, shows eggs" {
+  var player = Player(Game(7))
+  screen = player.press(each("", "g") + "nnj")
+  expect screen.lines()[0].contains("11 flies")
+  expect inspected(screen).starts_with("Apple 52") and inspected(screen).ends_with(" · eggs")
+  expect screen.count("()") == 1 and screen.lines()[8].cut_text("││").0.contains("()")
+
+  banana = inspected(player.press("kllll"))
+  expect banana.starts_with("Banana 40") and banana.ends_with("on display")
+  avocado = inspected(player.press("ll"))
+  expect avocado.starts_with("Avocado 43") and avocado.ends_with(" · 1 fly")
+  expect [8, 4].map(slot => player.app.game.stall.shelves[slot]?.swarm) == [79, 38]
+}
+
+// The line under the stall.
+fn inspected(screen: Str) -> Text {
+  screen.lines().first_where(line => line.contains("° · gas"))?.trim() else panic("it isn't shown")
+}
+
 test "the prices on the screen are what the till gains and loses" {
   var player = Player(game_with([(4, 50), (5, 50)], [(0, 2)]))
   expect player.press("").contains("Avocado $4") and player.app.game.stall.cash == 34
