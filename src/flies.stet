@@ -24,6 +24,13 @@ pub fn arrivals(shelves: Shelves, slot: Slot, weather: Weather) -> Size {
   claim if points >= 40 and can_be_reached(shelves, slot, 300) { result > 0 }
   claim if points < 40 or points < 80 and not can_be_reached(shelves, slot, 1) { result == 0 }
 
+  // They never come out of fruit that all looks clean.
+  claim if points < 80 and result > 0 {
+    any other in 0..slot_count {
+      other != slot and shelves[other] is some(source) and source.flies() > 0
+    }
+  }
+
   piece = shelves[slot] else return 0
   if not is_sweet(piece) { return 0 }
 

@@ -1,0 +1,28 @@
+import /src/flies
+import /src/fruit { Points }
+import /src/layout { Shelves }
+
+// Whether a ripe neighbor in the sunny tray gets any flies from it.
+fn spreads_flies(piece: Piece) -> Bool {
+  var shelves: Shelves = [none; layout.slot_count]
+  shelves[0] = piece
+  shelves[1] = Piece(1, :lemon, 50)
+  flies.arrivals(shelves, 1, 32) > 0
+}
+
+test "a piece shows flies or eggs exactly when it can spread them, and never both" (
+  kind: Kind,
+  points: Points,
+  beat: u8,
+) {
+  for swarm in 0..=500 {
+    piece = Piece(0, kind, points).with_flies(swarm)
+    var frame = Frame((width, height))
+    draw(edit frame, 0, 0, piece, palette.backdrop, beat)
+
+    // The text has no colors.
+    picture = frame.text()
+    expect picture.contains("*") == (swarm >= 100)
+    expect picture.contains("()") == (spreads_flies(piece) and swarm < 100)
+  }
+}
