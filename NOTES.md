@@ -1,9 +1,7 @@
 # Notes
 
 ## Open questions
-- SPEC.md has flies breed in "anything forgotten". Here they also multiply between ripe neighbors,
-  even from a trace too small to show, after the forgotten piece is gone. Should they spread only
-  from fruit that's 80 or more? That would make the game easier.
+None.
 
 ## Rules that must always hold
 1. My fruit never gets less ripe, whatever I do with it.
@@ -16,6 +14,7 @@
 6. The weekly books list every sale, disappointment and composted piece, once.
 7. The outlook never tells me to buy or hurry a piece that would be too late.
 8. `q` never ends an unfinished season without my `y`.
+9. Any piece that can spread flies shows flies or eggs.
 
 ## Other rules
 - A season lasts four weeks, and ends early if goodwill reaches 0. It isn't saved.
@@ -31,7 +30,9 @@
 - When a piece is moved, sold or composted, its flies go with it and its gas stays behind.
 - Flies breed in fruit from 80 up, even in the cooler. They spread to fruit from 40 up that's in the
   same container or on display, and never leave a piece. It takes 0.4 flies on a piece to spread
-  within its container, and 2.4 to go further. Only whole flies are shown.
+  within its container, and 2.4 to go further. They multiply between ripe neighbors too, even once
+  the piece that they came from is gone.
+- A piece with 0.4 flies or more, but no whole fly, has eggs. The header counts only whole flies.
 - Flies make fruit unacceptable, and don't change its pace.
 - A customer pays for each piece taken, even if the order is short. An order pays $2 a piece more
   than a passer-by does.

@@ -40,6 +40,9 @@ sunny tray and 99 ppm of gas, and it takes a new piece to arrive at 12. Yours wi
 well, so "buy" and "too slow" don't promise that there's time. An order that will be short says
 "poached", "too slow", "too fast" or "flies" in place of that, while the rest of it needs saving.
 
+A `*` on a piece is a fly, and `()` is eggs: no whole fly yet, but enough to spread them to ripe fruit
+in the same container. The line under the stall says "eggs" too. Customers ignore eggs.
+
 ## What's proved
 - Nothing that you do, and no run of hours, makes a piece less ripe, takes flies off it, brings it
   back once it's gone, or rewrites a purchase, a sale or a composting.
@@ -66,14 +69,16 @@ well, so "buy" and "too slow" don't promise that there's time. An order that wil
   profits add up to the change in the till, each week starts with what the last one left, and what
   this week has left is what's on the shelves. Laying that out on the page is only tested.
 - The rule for flies gives some to any piece from 80 up and none to a piece under 40. In between,
-  they come only from another piece, within a container or to the display. How many come, and
-  adding them to the fruit each hour, are only tested.
+  they come only from another piece, within a container or to the display, and never while no other
+  piece has flies or eggs. How many come, adding them to the fruit each hour, and drawing flies and
+  eggs, are only tested.
 
 ## What's only tested
 Besides what's named above: how gas is given off and spreads, the opening stock and goodwill, when
-orders are posted, the forecast, that other pages pause the clock, which key does what, and all
-that's drawn. The tests also play whole seasons, which a careful keeper usually survives and a
-careless one doesn't. No test or proof shows that all of a season's orders can be filled together.
+orders are posted, the forecast and its outlooks, that other pages pause the clock, which key does
+what, that `q` asks first, and all that's drawn. The tests also play whole seasons, which a careful
+keeper usually survives and a careless one doesn't. No test or proof shows that all of a season's
+orders can be filled together.
 
 The game's own indexes, number ranges and arithmetic are proved not to crash it. That leaves the
 libraries, seven `panic` calls that each check an assumption at run time, and that skipping to morning

@@ -14,6 +14,13 @@ const hours_to_roam = 240
 
 pub fn is_breeding_ground(piece: Piece) -> Bool { piece.stage() is :spotted | :rotten }
 
+// It has enough to spread, since its share isn't rounded down to nothing, but no whole fly.
+pub fn has_eggs(piece: Piece) -> Bool {
+  claim result == (40 <= piece.swarm < 100)
+
+  piece.swarm / hours_to_cross > 0 and piece.flies() == 0
+}
+
 fn is_sweet(piece: Piece) -> Bool { piece.stage() is not :green | :firm }
 
 // The hundredths of a fly that the piece in this slot gains in an hour.
@@ -27,7 +34,7 @@ pub fn arrivals(shelves: Shelves, slot: Slot, weather: Weather) -> Size {
   // They never come out of fruit that all looks clean.
   claim if points < 80 and result > 0 {
     any other in 0..slot_count {
-      other != slot and shelves[other] is some(source) and source.flies() > 0
+      other != slot and shelves[other] is some(source) and (source.flies() > 0 or has_eggs(source))
     }
   }
 

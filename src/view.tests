@@ -354,6 +354,7 @@ test "? opens the guide, which fits the screen" {
   var player = Player(Game(1))
   screen = player.press("?")
   expect screen.contains("80 spotted")
+    and screen.contains("Eggs     () means")
     and screen.contains("Press Enter")
     and not screen.contains("…")
   expect player.press(each("\r", "?", "\x1b")).contains("Sunday 8:00")

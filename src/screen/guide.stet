@@ -16,6 +16,7 @@ const advice: List<(Text, Text)> = [
   ("Warmth", "The sunny tray hurries fruit, and the cooler nearly stops it."),
   ("Hidden", "Nobody sees into a bag or the cooler: put fruit out on the morning."),
   ("Flies", "They breed in spotted fruit, and spread to ripe. Three ruin a piece."),
+  ("Eggs", "() means no whole fly yet, but enough to spread. Customers don't mind."),
   ("Outlook", "Forecasts assume you move nothing. Poached means a passer-by gets it."),
 ]
 

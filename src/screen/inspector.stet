@@ -1,6 +1,7 @@
 // Two lines about the slot under the cursor: how it is now, and how it will be.
 import extra/tui { Run }
 import /src/calendar
+import /src/flies
 import /src/forecast { Forecast, Morning }
 import /src/fruit { Piece }
 import /src/game { Game }
@@ -28,6 +29,7 @@ fn present(played: Game, slot: Slot) -> List<Run> {
 
 fn pests(piece: Piece) -> Run {
   if piece.is_flyblown() { return run(" · {piece.flies()} flies, ruined", :bad) }
+  if flies.has_eggs(piece) { return run(" · eggs", :warning) }
   if piece.flies() == 0 { return run("") }
   run(" · {piece.flies().with_noun("fly", "flies")}", :warning)
 }

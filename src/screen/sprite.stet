@@ -1,5 +1,6 @@
 // Pictures of fruit, five pixels by four. A character cell holds two pixels, one above the other.
 import extra/tui { Frame }
+import /src/flies
 import /src/fruit { Kind, Piece }
 import ./palette { Rgb }
 
@@ -29,6 +30,7 @@ table skins(kind: Kind) -> (Rgb, Rgb, Rgb) {
 const mold: Rgb = (175, 190, 175)
 const rot: Rgb = (80, 65, 55)
 const spot: Rgb = (70, 40, 20)
+const eggshell: Rgb = (245, 240, 225)
 
 fn skin(piece: Piece) -> Rgb {
   (young, ripe, late) = skins(piece.kind)
@@ -68,5 +70,10 @@ pub fn draw(edit frame: Frame, left: Size, top: Size, piece: Piece, behind: Rgb,
     }
 
     frame.put(left + x, top + y, glyph, style)
+  }
+
+  // An egg is an outline that stays still, so it isn't like a fly or a spot even without color.
+  if flies.has_eggs(piece) {
+    frame.put(left + 2, top + 1, "()", palette.style((0, 0, 0), eggshell))
   }
 }
