@@ -49,6 +49,12 @@ test "the warning goes to the order that the piece suits, not one that could hur
   expect Forecast(played).outlooks is [(_, :short(1)), (_, :poached)]
 }
 
+test "the order that gives up that piece counts on its next best" {
+  orders = [Wanted { day: 2, count: 1, target: 72 }, Wanted { day: 4, count: 1, target: 72 }]
+  played = lemon_week([(4, 46), (20, 45)], orders, [3])
+  expect Forecast(played).outlooks is [(_, :too_green), (_, :poached)]
+}
+
 test "a piece that's already too ripe has to be replaced, and not slowed" {
   expect outlooks([(4, 61)], [(2, 1)]) == [:to_buy(1)]
 }
