@@ -35,13 +35,13 @@ on each coming morning, and beside each order is how it will go if you move noth
 | poached | A passer-by will buy it first. Hide it, or stock a spare |
 | flies | Compost whatever is spotted, rotten or ruined, and keep ripe pieces apart |
 
-The outlook gives up on a piece only if it would be too green even after every remaining hour in the
-sunny tray and 99 ppm of gas, and it takes a new piece to arrive at 12. Yours will seldom do that
-well, so "buy" and "too slow" don't promise that there's time. An order that will be short says
-"poached", "too slow", "too fast" or "flies" in place of that, while the rest of it needs saving.
+A piece is too late for an order if it would still be too green after every remaining hour in the
+sunny tray and 99 ppm of gas. A new one is taken to arrive at 12. Yours will seldom do that well, so
+"buy" and "too slow" don't promise that there's time. Part of an order is still worth saving, so
+"poached", "too slow", "too fast" or "flies" about its other pieces is shown in place of "short".
 
-A `*` on a piece is a fly, and `()` is eggs: no whole fly yet, but enough to spread them to ripe fruit
-in the same container. The line under the stall says "eggs" too. Customers ignore eggs.
+A `*` on a piece is a fly, and `()` is eggs: no whole fly yet, but enough to spread them to ripe
+fruit in the same container. The line under the stall says "eggs" too. Customers ignore eggs.
 
 ## What's proved
 - Nothing that you do, and no run of hours, makes a piece less ripe, takes flies off it, brings it
@@ -81,8 +81,8 @@ keeper usually survives and a careless one doesn't. No test or proof shows that 
 orders can be filled together.
 
 The game's own indexes, number ranges and arithmetic are proved not to crash it. That leaves the
-libraries, seven `panic` calls that each check an assumption at run time, and that skipping to morning
-and adding up the weeks come to an end.
+libraries, seven `panic` calls that each check an assumption at run time, and that skipping to
+morning and adding up the weeks come to an end.
 
 ## The code
 src/stall.stet holds the stock, on top of fruit, layout, air, flies and customer. src/game.stet runs
