@@ -1,4 +1,5 @@
 // How gas gathers, drifts and escapes.
+import ./climate { Climate }
 import ./fruit { Gas }
 import ./layout { Slot, container_of, slot_count }
 
@@ -20,10 +21,10 @@ fn mixing(a: Slot, b: Slot) -> Int {
 }
 
 // The air an hour later, where `output` is what the fruit in each slot has given off.
-pub fn Air.after_hour(self, output: fn(Slot) -> Size) -> Air {
+pub fn Air.after_hour(self, climate: Climate, output: fn(Slot) -> Size) -> Air {
   var unmixed = [0; slot_count]
   for slot in 0..slot_count {
-    unmixed[slot] = @gas[slot] * (100 - container_of(slot).form.leak) / 100 + output(slot)
+    unmixed[slot] = @gas[slot] * (100 - climate.leak_at(slot)) / 100 + output(slot)
   }
 
   var next = Air()

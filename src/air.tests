@@ -2,7 +2,7 @@
 fn ppm_around(source: Slot) -> List<Int> {
   var air = Air()
   for _ in 0..24 {
-    air = air.after_hour(slot => if slot == source { 700 } else { 0 })
+    air = air.after_hour(Climate { weather: 20 }, slot => if slot == source { 700 } else { 0 })
   }
 
   air.gas.map(gas => gas / fruit.per_ppm)
@@ -31,7 +31,7 @@ test "gas neither enters nor leaves a bag or the cooler for another container" {
 test "with no source, gas only dwindles, and is gone in a week" (start: Air) {
   var air = start
   for _ in 0..7 * 24 {
-    next = air.after_hour(_ => 0)
+    next = air.after_hour(Climate { weather: 20 }, _ => 0)
     expect next.gas.sum() <= air.gas.sum()
     air = next
   }

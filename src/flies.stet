@@ -1,6 +1,7 @@
 // How fruit flies breed in overripe fruit, and spread to whatever is sweet.
+import ./climate { Climate }
 import ./fruit { Piece }
-import ./layout { Shelves, Slot, Weather, container_of, slot_count }
+import ./layout { Shelves, Slot, container_of, slot_count }
 
 // In hundredths of a fly, which hatch each hour in overripe fruit at 20 °C.
 const hatch_rate = 5
@@ -24,12 +25,14 @@ pub fn has_eggs(piece: Piece) -> Bool {
 fn is_sweet(piece: Piece) -> Bool { piece.stage() is not :green | :firm }
 
 // The hundredths of a fly that the piece in this slot gains in an hour.
-pub fn arrivals(shelves: Shelves, slot: Slot, weather: Weather) -> Size {
+pub fn arrivals(shelves: Shelves, slot: Slot, climate: Climate) -> Size {
   // Flies breed from 80 up, wherever the fruit is. From 40 up they can come from another piece.
   spec points = shelves[slot]?.points() else 0
   claim if points >= 80 { result > 0 }
-  claim if points >= 40 and can_be_reached(shelves, slot, 300) { result > 0 }
-  claim if points < 40 or points < 80 and not can_be_reached(shelves, slot, 1) { result == 0 }
+  claim if points >= 40 and can_be_reached(shelves, slot, climate, 300) { result > 0 }
+  claim if points < 40 or points < 80 and not can_be_reached(shelves, slot, climate, 1) {
+    result == 0
+  }
 
   // They never come out of fruit that all looks clean.
   claim if points < 80 and result > 0 {
@@ -45,6 +48,7 @@ pub fn arrivals(shelves: Shelves, slot: Slot, weather: Weather) -> Size {
   for other in 0..slot_count {
     if other == slot { continue }
     source = shelves[other] else continue
+    if climate.has_trap_at(slot) or climate.has_trap_at(other) { continue }
     if container_of(slot).has(other) {
       gained += source.swarm / hours_to_cross
     } else if layout.is_on_display(slot) {
@@ -53,15 +57,17 @@ pub fn arrivals(shelves: Shelves, slot: Slot, weather: Weather) -> Size {
   }
 
   // Rounding up lets them breed in the cooler too, though slowly.
-  (gained * fruit.liveliness(layout.temperature_at(slot, weather))).ceil_div(100)
+  (gained * fruit.liveliness(climate.temperature_at(slot))).ceil_div(100)
 }
 
 // Another piece has at least this many hundredths of a fly, and they can get to this slot.
-spec fn can_be_reached(shelves: Shelves, slot: Slot, swarm: Int) -> Bool {
+spec fn can_be_reached(shelves: Shelves, slot: Slot, climate: Climate, swarm: Int) -> Bool {
   any other in 0..slot_count {
     other != slot
       and shelves[other] is some(source)
       and source.swarm >= swarm
+      and climate.fitting_at(slot) != :fly_trap
+      and climate.fitting_at(other) != :fly_trap
       and (container_of(other) == container_of(slot) or layout.is_on_display(slot))
   }
 }

@@ -5,7 +5,7 @@ fn gains_flies(points: Points, slot: Slot, source: Slot? = none) -> Bool {
   var shelves: Shelves = [none; slot_count]
   shelves[slot] = Piece(0, :lemon, points)
   if source is some(other) { shelves[other] = Piece(1, :lemon, 100).with_flies(300) }
-  arrivals(shelves, slot, 14) > 0
+  arrivals(shelves, slot, Climate { weather: 14 }) > 0
 }
 
 test "flies breed from 80 up, even in the cooler" {
@@ -23,7 +23,8 @@ test "a fly or two spread within their container, and no further" {
   shelves[0] = Piece(0, :lemon, 50).with_flies(each(100, 239))
   shelves[1] = Piece(1, :lemon, 50)
   shelves[4] = Piece(2, :lemon, 50)
-  expect arrivals(shelves, 1, 14) > 0 and arrivals(shelves, 4, 32) == 0
+  expect arrivals(shelves, 1, Climate { weather: 14 }) > 0
+    and arrivals(shelves, 4, Climate { weather: 32 }) == 0
 }
 
 test "they don't get into a bag or the cooler from outside" {

@@ -1,6 +1,7 @@
 // What the coming days hold if nothing is moved. It runs a copy of the real stall, so it's exact,
 // except that it knows nothing of next week's orders.
 import ./calendar { Day, Hour }
+import ./climate { Climate }
 import ./customer { Wish }
 import ./fruit { Piece }
 import ./game { Game }
@@ -72,8 +73,9 @@ pub fn Forecast.new(played: Game) -> Forecast {
 
 fn Rehearsal.pass_hour(edit self, ahead: Season, day: Day, hour: Hour) {
   if ahead.passing_at(day, hour) is some(passer) { _ = @shop.serve(passer, day) }
-  @shop.pass_hour(ahead.weather[day])
-  @quiet.pass_hour(ahead.weather[day])
+  climate = Climate { weather: ahead.weather[day] }
+  @shop.pass_hour(climate)
+  @quiet.pass_hour(climate)
 }
 
 fn Rehearsal.serve(edit self, order: Order) -> Outcome {

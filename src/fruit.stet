@@ -21,8 +21,8 @@ pub type Ripeness = Int where 0 <= it <= fully_rotten
 const per_point = 1000
 pub const fully_rotten = 100 * per_point
 
-// From the cooler to the sunny tray in a heat wave.
-pub type Celsius = Int where 7 <= it <= 40
+// From the cooler to a lamp in the sunny tray in a heat wave.
+pub type Celsius = Int where 7 <= it <= 42
 
 // In hundredths of a part per million.
 pub type Gas = Int where 0 <= it <= saturated

@@ -1,6 +1,7 @@
 // A season at the stall: the clock, the customers that it brings, and how it ends.
 import random { Rng }
 import ./calendar { Day, Hour, Week }
+import ./climate { Climate }
 import ./fruit { Kind, Piece, Points }
 import ./history
 import ./layout { Shelves, Slot, Weather }
@@ -90,6 +91,8 @@ pub fn Game.week(self) -> Week { calendar.week_of(@day) }
 
 pub fn Game.weather(self) -> Weather { @season.weather[@day] }
 
+pub fn Game.climate(self) -> Climate { Climate { weather: @weather() } }
+
 // This week's orders whose customers haven't come yet.
 pub fn Game.open_orders(self) -> List<Order> {
   @season.orders[@visits.size..].filter(order => calendar.week_of(order.day) == @week())
@@ -146,7 +149,7 @@ pub fn Game.pass_hour(edit self) -> List<Event> {
   }
 
   before = @stall.shelves
-  @stall.pass_hour(@weather())
+  @stall.pass_hour(@climate())
   events.append(spoilage(before, @stall.shelves))
   @advance_clock()
   events
@@ -167,7 +170,7 @@ spec fn has_traded_and_ripened(before: Game, after: Game) -> Bool {
       stall.is_hour_older(
         traded.shelves[slot],
         after.stall.shelves[slot],
-        layout.temperature_at(slot, before.season.weather[before.day]),
+        before.climate().temperature_at(slot),
         after.stall.air.gas[slot],
       )
     }

@@ -4,6 +4,7 @@ import ./fruit { Celsius, Piece }
 pub const rows = 3
 pub const columns = 8
 pub const slot_count = rows * columns
+pub const container_count = 7
 
 // Slots are numbered in reading order.
 pub type Slot = Int where 0 <= it < slot_count
@@ -55,6 +56,7 @@ pub fn is_on_display(slot: Slot) -> Bool {
   container_of(slot).form.is_on_display
 }
 
+// Before any fitting. Climate.temperature_at is the real one.
 pub fn temperature_at(slot: Slot, weather: Weather) -> Celsius {
   // The sunny tray is the first four slots, and the cooler is the last four.
   claim result == if slot < 4 { weather + 4 } else if slot >= 20 { 7 } else { weather }
@@ -72,5 +74,6 @@ pub fn are_adjacent(a: Slot, b: Slot) -> Bool {
 }
 
 expect [0, 4, 16, 20].map(slot => temperature_at(slot, 22)) == [26, 22, 22, 7]
+expect Container.all.size == container_count
 expect are_adjacent(3, 4) and are_adjacent(3, 11)
 expect not are_adjacent(7, 8) and not are_adjacent(3, 3) and not are_adjacent(3, 12)

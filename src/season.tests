@@ -1,3 +1,4 @@
+import ./climate { Climate }
 import ./fruit { Piece }
 import ./layout { Slot }
 import ./stall { Stall }
@@ -46,7 +47,7 @@ fn reach(kind: Kind, slot: Slot, days: Int, weather: Weather) -> Points {
   var shop = Stall()
   shop.buy(kind, 4, slot, 0)
   shop.buy(:banana, 4, slot + 1, 0)
-  for _ in 0..days * 24 { shop.pass_hour(weather) }
+  for _ in 0..days * 24 { shop.pass_hour(Climate { weather }) }
   shop.shelves[slot]?.points() else panic("the piece is gone")
 }
 

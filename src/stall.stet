@@ -2,11 +2,12 @@
 // module can change them.
 import ./air { Air }
 import ./calendar { Day }
+import ./climate { Climate }
 import ./customer { Customer, Wish }
 import ./flies
 import ./fruit { Celsius, Gas, Kind, Piece, Points }
 import ./history
-import ./layout { Shelves, Slot, Weather, slot_count }
+import ./layout { Shelves, Slot, slot_count }
 import ./trade
 
 pub const opening_cash = 40
@@ -225,37 +226,23 @@ fn Stall.sell_one(edit self, buyer: Customer, day: Day) -> Bool {
   true
 }
 
-pub fn Stall.pass_hour(edit self, weather: Weather) {
+pub fn Stall.pass_hour(edit self, climate: Climate) {
   // Each piece ripens at the pace for its own kind, temperature and gas, until it's rotten.
   claim every slot in 0..slot_count {
-    is_hour_older(
-      old @shelves[slot],
-      @shelves[slot],
-      layout.temperature_at(slot, weather),
-      @air.gas[slot],
-    )
+    is_hour_older(old @shelves[slot], @shelves[slot], climate.temperature_at(slot), @air.gas[slot])
   }
 
   before = @shelves
-  @air = @air.after_hour(slot => {
-    if before[slot] is some(piece) {
-      piece.gas_output(layout.temperature_at(slot, weather))
-    } else {
-      0
-    }
+  @air = @air.after_hour(climate, slot => {
+    if before[slot] is some(piece) { piece.gas_output(climate.temperature_at(slot)) } else { 0 }
   })
 
-  @shelves = an_hour_older(before, @air, weather)
+  @shelves = an_hour_older(before, @air, climate)
 }
 
-fn an_hour_older(before: Shelves, around: Air, weather: Weather) -> Shelves {
+fn an_hour_older(before: Shelves, around: Air, climate: Climate) -> Shelves {
   claim every slot in 0..slot_count {
-    is_hour_older(
-      before[slot],
-      result[slot],
-      layout.temperature_at(slot, weather),
-      around.gas[slot],
-    )
+    is_hour_older(before[slot], result[slot], climate.temperature_at(slot), around.gas[slot])
   }
 
   claim every id: Int { copies_on(result, id) == copies_on(before, id) }
@@ -264,8 +251,8 @@ fn an_hour_older(before: Shelves, around: Air, weather: Weather) -> Shelves {
   var after = before
   for slot in 0..slot_count {
     piece = before[slot] else continue
-    riper = piece.ripened(layout.temperature_at(slot, weather), around.gas[slot])
-    after[slot] = riper.with_flies(flies.arrivals(before, slot, weather))
+    riper = piece.ripened(climate.temperature_at(slot), around.gas[slot])
+    after[slot] = riper.with_flies(flies.arrivals(before, slot, climate))
   }
 
   after

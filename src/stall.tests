@@ -6,7 +6,7 @@ fn stall_with(pieces: [(Slot, Kind, Points)]) -> Stall {
 
 fn after_days(days: Int, pieces: [(Slot, Kind, Points)]) -> Stall {
   var stall = stall_with(pieces)
-  for _ in 0..days * 24 { stall.pass_hour(20) }
+  for _ in 0..days * 24 { stall.pass_hour(Climate { weather: 20 }) }
   stall
 }
 
@@ -79,8 +79,8 @@ test "flies breed in anything forgotten, wherever it is" {
 
 test "gas and flies come faster on a hot day, except in the cooler" {
   var mild = stall_with([(14, :banana, 80), (20, :banana, 80)]), hot = copy mild
-  mild.pass_hour(20)
-  hot.pass_hour(30)
+  mild.pass_hour(Climate { weather: 20 })
+  hot.pass_hour(Climate { weather: 30 })
   expect hot.air.gas[14] > mild.air.gas[14] and hot.air.gas[20] == mild.air.gas[20]
   expect hot.piece_at(14).swarm > mild.piece_at(14).swarm and hot.piece_at(20) == mild.piece_at(20)
 }
@@ -106,12 +106,12 @@ test "flies reach sweet neighbors first, and spare green or covered fruit" {
 test "flies go on multiplying between ripe neighbors once the rotten piece is gone" {
   var stall = after_days(1, [(8, :kiwi, 100), (9, :kiwi, 45), (10, :kiwi, 45)])
   expect stall.piece_at(9).swarm < 40
-  for _ in 0..6 { stall.pass_hour(20) }
+  for _ in 0..6 { stall.pass_hour(Climate { weather: 20 }) }
   _ = stall.compost(8, 1)
 
   // That's enough to spread, but too few to show.
   expect 40 <= stall.piece_at(9).swarm < 100
-  for _ in 0..4 * 24 { stall.pass_hour(20) }
+  for _ in 0..4 * 24 { stall.pass_hour(Climate { weather: 20 }) }
   expect stall.piece_at(9).stage() == :ripe and stall.piece_at(9).is_flyblown()
 }
 

@@ -25,7 +25,7 @@ table plume(gas_output: Size) -> Str {
 pub fn tag(played: Game, slot: Slot) -> Text {
   gas = played.stall.air.gas[slot]
   piece = played.stall.shelves[slot] else return "{"{gas / per_ppm}".pad_start(3)}  "
-  output = piece.gas_output(layout.temperature_at(slot, played.weather()))
+  output = piece.gas_output(played.climate().temperature_at(slot))
   tenths = fruit.gas_effect(piece.kind, gas) / 10
   factor = if tenths < 100 { "{tenths / 10}.{tenths % 10}" } else { "{tenths / 10} " }
   "{plume(output)}×{factor}"

@@ -15,7 +15,7 @@ pub fn show(played: Game, ahead: Forecast, slot: Slot) {
 }
 
 fn present(played: Game, slot: Slot) -> List<Run> {
-  temperature = layout.temperature_at(slot, played.weather())
+  temperature = played.climate().temperature_at(slot)
   ppm = played.stall.air.gas[slot] / fruit.per_ppm
   exposure = if layout.is_on_display(slot) { "on display" } else { "out of sight" }
   surroundings = run(" · {temperature}° · gas {ppm} ppm · {exposure}")

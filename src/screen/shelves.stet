@@ -90,7 +90,7 @@ fn draw_container(edit frame: Frame, container: Container, played: Game) {
     frame.put(left - 1, top - 1 + row, "{parts[0]}{"{parts[1]}".repeat(inside)}{parts[2]}", style)
   }
 
-  long = " {container.title} {layout.temperature_at(container.first, played.weather())}° "
+  long = " {container.title} {played.climate().temperature_at(container.first)}° "
   title = if long.char_count() <= inside { long } else { " {container.title} " }
   frame.put(left + (inside - title.char_count()) / 2, top + shelf_height - 2, title, style)
 }

@@ -1,3 +1,4 @@
+import /src/climate { Climate }
 import /src/flies
 import /src/fruit { Points }
 import /src/layout { Shelves }
@@ -7,7 +8,7 @@ fn spreads_flies(piece: Piece) -> Bool {
   var shelves: Shelves = [none; layout.slot_count]
   shelves[0] = piece
   shelves[1] = Piece(1, :lemon, 50)
-  flies.arrivals(shelves, 1, 32) > 0
+  flies.arrivals(shelves, 1, Climate { weather: 32 }) > 0
 }
 
 test "a piece shows flies or eggs exactly when it can spread them, and never both" (

@@ -1,0 +1,38 @@
+// The conditions in each container: the day's weather, as changed by any fitting that's working.
+import ./fitting { Fitting }
+import ./fruit { Celsius }
+import ./layout { Slot, Weather, container_count, container_of }
+
+pub const lamp_warmth = 6
+pub const ice_chill = 10
+pub const coldest_ice = 7
+const filter_leak = 50
+
+// `working` is by container, in reading order.
+pub data Climate {
+  weather: Weather,
+  working: [Fitting?; container_count] = [none; container_count],
+}
+
+pub fn Climate.fitting_at(self, slot: Slot) -> Fitting? { @working[Int(container_of(slot))] }
+
+pub fn Climate.temperature_at(self, slot: Slot) -> Celsius {
+  spec usual = layout.temperature_at(slot, @weather)
+  claim if @fitting_at(slot) == :heat_lamp { result == usual + 6 }
+  claim if @fitting_at(slot) == :ice_bed { result == max(usual - 10, 7) }
+  claim if @fitting_at(slot) != :heat_lamp and @fitting_at(slot) != :ice_bed { result == usual }
+
+  unfitted = layout.temperature_at(slot, @weather)
+  match @fitting_at(slot) {
+    some(:heat_lamp) => unfitted + lamp_warmth
+    some(:ice_bed) => max(unfitted - ice_chill, coldest_ice)
+    some(:gas_filter | :fly_trap) | none => unfitted
+  }
+}
+
+// The percentage of a slot's gas that escapes in an hour.
+pub fn Climate.leak_at(self, slot: Slot) -> u8 {
+  if @fitting_at(slot) == :gas_filter { filter_leak } else { container_of(slot).form.leak }
+}
+
+pub fn Climate.has_trap_at(self, slot: Slot) -> Bool { @fitting_at(slot) == :fly_trap }
