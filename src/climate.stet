@@ -1,5 +1,7 @@
 // The conditions in each container: the day's weather, as changed by any fitting that's working.
-import ./fitting { Fitting }
+import arrays
+import ./calendar { Day }
+import ./fitting { Fitting, Fittings }
 import ./fruit { Celsius }
 import ./layout { Slot, Weather, container_count, container_of }
 
@@ -12,6 +14,23 @@ const filter_leak = 50
 pub data Climate {
   weather: Weather,
   working: [Fitting?; container_count] = [none; container_count],
+}
+
+pub fn Climate.new(weather: Weather, fittings: Fittings, today: Day) -> Climate {
+  // A fitting works exactly when it needs no upkeep, or today is paid for.
+  claim result.weather == weather and every at in 0..container_count {
+    if fittings[at] is some(fitted) and (fitted.fitting.upkeep == 0 or fitted.paid_for == today) {
+      result.working[at] == fitted.fitting
+    } else {
+      result.working[at] is none
+    }
+  }
+
+  working = arrays.map(fittings, held => {
+    if held is some(fitted) and fitted.is_on(today) { some(fitted.fitting) } else { none }
+  })
+
+  Climate { weather, working }
 }
 
 pub fn Climate.fitting_at(self, slot: Slot) -> Fitting? { @working[Int(container_of(slot))] }

@@ -2,9 +2,10 @@
 import random { Rng }
 import ./calendar { Day, Hour, Week }
 import ./climate { Climate }
+import ./fitting { Fitting }
 import ./fruit { Kind, Piece, Points }
 import ./history
-import ./layout { Shelves, Slot, Weather }
+import ./layout { Container, Shelves, Slot, Weather }
 import ./season { Order, Season }
 import ./stall { Stall }
 import ./trade
@@ -91,7 +92,7 @@ pub fn Game.week(self) -> Week { calendar.week_of(@day) }
 
 pub fn Game.weather(self) -> Weather { @season.weather[@day] }
 
-pub fn Game.climate(self) -> Climate { Climate { weather: @weather() } }
+pub fn Game.climate(self) -> Climate { Climate(@weather(), @stall.fittings, @day) }
 
 // This week's orders whose customers haven't come yet.
 pub fn Game.open_orders(self) -> List<Order> {
@@ -123,6 +124,28 @@ pub fn Game.compost(edit self, slot: Slot) -> Piece {
   claim if succeeds { stall.is_composting(old @stall, @stall, slot, @day) }
 
   @stall.compost(slot, @day)
+}
+
+pub fn Game.buy_fitting(edit self, chosen: Fitting, container: Container) {
+  claim succeeds == stall.can_fit(old @stall, chosen, container)
+  claim if fails { self == old self }
+  claim if succeeds {
+    stall.is_fitting_bought(old @stall, @stall, chosen, container, @day)
+  }
+
+  // It works at once.
+  claim if succeeds { @climate().fitting_at(container.first) == chosen }
+
+  @stall.buy_fitting(chosen, container, @day)
+}
+
+pub fn Game.sell_fitting(edit self, container: Container) -> Fitting {
+  claim fails == (old @stall.fittings[Int(container)] is none)
+  claim if fails { self == old self }
+  claim if succeeds { stall.is_fitting_sold(old @stall, @stall, container, @day) }
+  claim @climate().fitting_at(container.first) is none
+
+  @stall.sell_fitting(container, @day)
 }
 
 // Customers come at the start of the hour, so they find the fruit as the player last saw it.

@@ -94,3 +94,58 @@ test "the season ends after its fourth Saturday" {
   _ = pass_hours(edit game, 1)
   expect game.ending == :season_over and game.week() == 3
 }
+
+test "each fitting goes where it fits, for its price, and sells for half of that" {
+  (chosen, price, places): (Fitting, Int, Int) =
+    each((:gas_filter, 10, 7), (:heat_lamp, 16, 6), (:fly_trap, 20, 7), (:ice_bed, 24, 4))
+
+  // In reading order, the trays and bowls come first, and the cooler last.
+  container = each(Container.all)
+  var game = game_with([], [])
+  if Int(container) >= places {
+    expect game.buy_fitting(chosen, container) fails :does_not_fit
+    return
+  }
+
+  game.buy_fitting(chosen, container)
+  expect game.stall.cash == 40 - price and game.climate().fitting_at(container.first) == chosen
+  expect game.sell_fitting(container) == chosen
+  expect game.stall.cash == 40 - price / 2 and game.climate() == Climate { weather: 20 }
+}
+
+test "a fitting is refused for the first reason that applies, and the last dollar can be spent" {
+  var game = game_with([], [])
+  game.buy_fitting(:fly_trap, :cooler)
+  game.buy_fitting(:fly_trap, :clay_bowl)
+  before = copy game
+  expect game.buy_fitting(:ice_bed, :cooler) fails :already_fitted
+  expect game.buy_fitting(:ice_bed, :big_bag) fails :does_not_fit
+  expect game.buy_fitting(:ice_bed, :blue_bowl) fails :too_dear
+  expect game.sell_fitting(:blue_bowl) fails :no_fitting
+  expect game.stall == before.stall and game.stall.cash == 0
+}
+
+test "a fitting works from the hour that it's bought until the hour that it's sold" {
+  var game = game_with([(16, 0)], [])
+  _ = pass_hours(edit game, each(0, 12, 22))
+  var unlit = copy game
+  game.buy_fitting(:heat_lamp, :big_bag)
+  var resold = copy game
+  _ = resold.sell_fitting(:big_bag)
+
+  _ = game.pass_hour()
+  _ = unlit.pass_hour()
+  _ = resold.pass_hour()
+  expect (game.stall.shelves[16], unlit.stall.shelves[16]) is (some(warm), some(cool))
+    and warm.ripeness > cool.ripeness
+  expect resold.stall.shelves == unlit.stall.shelves
+}
+
+test "fittings don't change the fruit that the wholesaler brings" (seed: Int) {
+  var bare = Game(seed), fitted = Game(seed)
+  fitted.buy_fitting(:gas_filter, :sunny_tray)
+  _ = fitted.sell_fitting(:sunny_tray)
+  bare.buy(:lemon, 0)
+  fitted.buy(:lemon, 0)
+  expect fitted.stall.shelves == bare.stall.shelves
+}

@@ -11,6 +11,7 @@ pub spec fn leads_to(before: Stall, after: Stall) -> Bool {
   before.purchases.is_prefix_of(after.purchases)
     and before.sales.is_prefix_of(after.sales)
     and before.compost_heap.is_prefix_of(after.compost_heap)
+    and before.payments.is_prefix_of(after.payments)
     and every slot in 0..slot_count {
       if after.shelves[slot] is some(piece) { is_new_or_older(piece, before) }
     }

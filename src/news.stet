@@ -27,6 +27,9 @@ pub fn refused(refusal: Refusal, slot: Slot) -> Line {
     :slot_taken => "There's no room in {place(slot)}."
     :slot_empty => "There's no fruit there."
     :too_dear => "You can't afford that."
+    :already_fitted => "There's already a fitting in {place(slot)}. Sell it first."
+    :does_not_fit => "That doesn't fit {place(slot)}."
+    :no_fitting => "There's nothing to sell in {place(slot)}."
   }
 
   Line { text, tone: :bad }

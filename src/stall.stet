@@ -1,13 +1,14 @@
-// The stock, the till, and the record of every piece that came and went. Nothing outside this
+// The stock, the fittings, the till, and the record of all that came and went. Nothing outside this
 // module can change them.
 import ./air { Air }
 import ./calendar { Day }
 import ./climate { Climate }
 import ./customer { Customer, Wish }
+import ./fitting { Fitted, Fitting, Fittings, Payment, fits, on_record, till_change }
 import ./flies
 import ./fruit { Celsius, Gas, Kind, Piece, Points }
 import ./history
-import ./layout { Shelves, Slot, slot_count }
+import ./layout { Container, Shelves, Slot, container_count, slot_count }
 import ./trade
 
 pub const opening_cash = 40
@@ -16,7 +17,7 @@ pub data Purchase { kind: Kind, day: Day }
 pub data Sale { piece: Piece, buyer: Text, price: u8, day: Day }
 pub data Composted { piece: Piece, day: Day }
 
-pub type Refusal = slot_taken | slot_empty | too_dear
+pub type Refusal = slot_taken | slot_empty | too_dear | already_fitted | does_not_fit | no_fitting
 
 pub type Stall {
   pub readonly shelves: Shelves,
@@ -26,6 +27,8 @@ pub type Stall {
   pub readonly purchases: List<Purchase> = [],
   pub readonly sales: List<Sale> = [],
   pub readonly compost_heap: List<Composted> = [],
+  pub readonly fittings: Fittings = [none; container_count],
+  pub readonly payments: List<Payment> = [],
 }
   // Every piece that was bought is in exactly one place, and there are no other pieces.
   claim every id: Int {
@@ -51,7 +54,16 @@ pub type Stall {
     == opening_cash
       + @sales.sum(sale => Int(sale.price))
       - @purchases.sum(purchase => Int(purchase.kind.cost))
+      + @payments.sum(payment => till_change(payment))
   claim @cash >= 0
+  // No fitting is there, or counts as paid for, unless the money is on record.
+  claim every container: Container { @fittings[Int(container)] == on_record(@payments, container) }
+  claim every container: Container {
+    if @fittings[Int(container)] is some(fitted) { fits(fitted.fitting, container.form) }
+  }
+  claim every method except [buy_fitting, sell_fitting] {
+    @fittings == old @fittings and @payments == old @payments
+  }
   // Ripeness never goes backward.
   claim every method { none_is_greener(old @shelves, @shelves) }
   // The same, in a form that holds over any number of steps.
@@ -75,6 +87,7 @@ pub spec fn Stall.has_no_record_after(self, today: Day) -> Bool {
   @purchases.all(purchase => purchase.day <= today)
     and @sales.all(sale => sale.day <= today)
     and @compost_heap.all(entry => entry.day <= today)
+    and @payments.all(payment => payment.day <= today)
 }
 
 spec fn none_is_greener(before: Shelves, after: Shelves) -> Bool {
@@ -161,6 +174,70 @@ pub spec fn is_composting(before: Stall, after: Stall, slot: Slot, day: Day) -> 
     and after.air == before.air
     and after.purchases == before.purchases
     and after.sales == before.sales
+}
+
+pub fn Stall.fitted_in(self, container: Container) -> Fitted? { @fittings[Int(container)] }
+
+// The first reason that it can't be bought, if there is one.
+pub fn Stall.fitting_refusal(self, chosen: Fitting, container: Container) -> Refusal? {
+  if @fitted_in(container) is not none { return :already_fitted }
+  if not fits(chosen, container.form) { return :does_not_fit }
+  if @cash < chosen.price { :too_dear } else { none }
+}
+
+pub fn Stall.buy_fitting(edit self, chosen: Fitting, container: Container, day: Day) {
+  claim succeeds == can_fit(old self, chosen, container)
+  claim if fails {
+    self == old self
+  } else {
+    is_fitting_bought(old self, self, chosen, container, day)
+  }
+
+  if @fitting_refusal(chosen, container) is some(refusal) { fail refusal }
+  @fittings[Int(container)] = Fitted { fitting: chosen, paid_for: day }
+  @payments.push(Payment { reason: :bought, fitting: chosen, container, day })
+  @cash -= chosen.price
+}
+
+pub spec fn can_fit(shop: Stall, chosen: Fitting, container: Container) -> Bool {
+  shop.fittings[Int(container)] is none
+    and shop.cash >= chosen.price
+    and (chosen != :heat_lamp or container != :cooler)
+    and (chosen != :ice_bed or container.form is :tray | :bowl)
+}
+
+// The till and the fittings follow from the record, by the stall's own claims.
+pub spec fn is_fitting_bought(
+  before: Stall,
+  after: Stall,
+  chosen: Fitting,
+  container: Container,
+  day: Day,
+) -> Bool {
+  after.payments == before.payments + [Payment { reason: :bought, fitting: chosen, container, day }]
+    and has_same_fruit_and_gas(before, after)
+}
+
+pub fn Stall.sell_fitting(edit self, container: Container, day: Day) -> Fitting {
+  claim fails == (old @fittings[Int(container)] is none)
+  claim if fails { self == old self } else { is_fitting_sold(old self, self, container, day) }
+
+  sold = @fitted_in(container)?.fitting else fail Refusal.no_fitting
+  @fittings[Int(container)] = none
+  @payments.push(Payment { reason: :sold, fitting: sold, container, day })
+  @cash += sold.resale()
+  sold
+}
+
+pub spec fn is_fitting_sold(before: Stall, after: Stall, container: Container, day: Day) -> Bool {
+  before.fittings[Int(container)] is some(fitted)
+    and after.payments
+      == before.payments + [Payment { reason: :sold, fitting: fitted.fitting, container, day }]
+    and has_same_fruit_and_gas(before, after)
+}
+
+spec fn has_same_fruit_and_gas(before: Stall, after: Stall) -> Bool {
+  after.shelves == before.shelves and after.air == before.air and has_same_records(before, after)
 }
 
 // Sells pieces until the buyer has enough or finds nothing acceptable. Returns how many were sold.
