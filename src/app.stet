@@ -138,7 +138,10 @@ pub fn App.tick(edit self) {
   @is_running = @game.ending is none and @game.hour != 0
   for event in events { @tell(news.about(event)) }
   if @game.ending is not none or @game.week() != week { @open_books(week) }
-  if @game.ending is none and @game.hour == 0 { @tell(news.morning(@game)) }
+  if @game.ending is none and @game.hour == 0 {
+    @tell(news.morning(@game))
+    for line in news.outages(@game) { @tell(line) }
+  }
 }
 
 pub fn App.skip_to_morning(edit self) {

@@ -54,3 +54,17 @@ pub spec fn on_record(payments: [Payment], container: Container) -> Fitted? {
   if last.container != container { return on_record(payments[..payments.size - 1], container) }
   if last.reason == :sold { none } else { Fitted { fitting: last.fitting, paid_for: last.day } }
 }
+
+// A morning's payments for the first `count` containers. Each fitting in turn is paid for in full,
+// if the earlier ones have left enough of `cash`.
+pub spec fn upkeep_of(fittings: Fittings, count: Int, cash: Int, day: Day) -> [Payment] {
+  decreases count
+
+  if not 0 < count <= container_count { return [] }
+  earlier = upkeep_of(fittings, count - 1, cash, day)
+  fitted = fittings[count - 1] else return earlier
+  left = cash + earlier.sum(payment => till_change(payment))
+  if not 0 < fitted.fitting.upkeep <= left { return earlier }
+  container = Container.all[count - 1]
+  earlier + [Payment { reason: :upkeep, fitting: fitted.fitting, container, day }]
+}

@@ -156,6 +156,7 @@ pub fn Game.pass_hour(edit self) -> List<Event> {
   claim every at, order in @season.orders { (at < @visits.size) == (order.day <= old @day) }
 
   claim has_traded_and_ripened(old self, self)
+  claim has_paid_upkeep(old self, self)
 
   // The clock moves on by one hour, unless the game ends. The season ends after 28 days.
   spec elapsed = old @day * 24 + old @hour
@@ -197,6 +198,17 @@ spec fn has_traded_and_ripened(before: Game, after: Game) -> Bool {
         after.stall.air.gas[slot],
       )
     }
+}
+
+// Upkeep is taken as the clock reaches a new morning, from the till as the night left it, and at no
+// other time.
+spec fn has_paid_upkeep(before: Game, after: Game) -> Bool {
+  if after.day == before.day { return after.stall.payments == before.stall.payments }
+  takings =
+    after.stall.sales.sum(sale => Int(sale.price)) - before.stall.sales.sum(sale => Int(sale.price))
+  till = before.stall.cash + takings
+  due = fitting.upkeep_of(before.stall.fittings, layout.container_count, till, after.day)
+  after.stall.payments == before.stall.payments + due
 }
 
 spec fn goodwill_after(before: Int, morning: [Visit]) -> Int {
@@ -272,6 +284,7 @@ fn Game.advance_clock(edit self) {
     @hour += 1
   } else if @day + 1 < calendar.season_days {
     (@day, @hour) = (@day + 1, 0)
+    @stall.pay_upkeep(@day)
   } else {
     @ending = :season_over
   }

@@ -1,4 +1,4 @@
-import ./setups { game_with, pass_hours, wanting_peaches }
+import ./setups { fitted_out, game_with, pass_hours, wanting_peaches }
 import ./season { PasserBy }
 
 test "a season opens with 7 goodwill, and five pieces paid for out of $40" (seed: Int) {
@@ -148,4 +148,50 @@ test "fittings don't change the fruit that the wholesaler brings" (seed: Int) {
   bare.buy(:lemon, 0)
   fitted.buy(:lemon, 0)
   expect fitted.stall.shelves == bare.stall.shelves
+}
+
+fn Game.working(self) -> List<Container> {
+  Container.all.filter(container => @climate().fitting_at(container.first) is not none)
+}
+
+test "upkeep goes in reading order, and what goes unpaid is off until the next morning" {
+  fittings: List<(Container, Fitting)> = [
+    (:big_bag, :heat_lamp),
+    (:small_bag, :heat_lamp),
+    (:clay_bowl, :ice_bed),
+    (:sunny_tray, :heat_lamp),
+  ]
+  var game = fitted_out(game_with([(7, 40)], [(1, 1)]), fittings, cash: 2)
+  game.season.orders[0].customer.price = 6
+  _ = pass_hours(edit game, 23)
+  expect game.stall.cash == 2 and game.working().size == 4
+  _ = pass_hours(edit game, 1)
+  expect game.stall.cash == 0 and game.working() == [:sunny_tray, :small_bag]
+  _ = pass_hours(edit game, 23)
+  expect game.stall.cash == 6 and game.working() == [:sunny_tray, :small_bag]
+  _ = pass_hours(edit game, 1)
+  expect game.stall.cash == 1 and game.working().size == 4
+}
+
+test "a filter and a trap work with an empty till" {
+  var game = fitted_out(game_with([], []), [(:big_bag, :gas_filter), (:cooler, :fly_trap)], cash: 0)
+  _ = pass_hours(edit game, 8 * 24)
+  expect game.working() == [:big_bag, :cooler]
+}
+
+test "a fitting that's off sells for as much" {
+  var game = fitted_out(game_with([], []), [(:clay_bowl, :ice_bed)], cash: 1)
+  _ = pass_hours(edit game, 24)
+  expect game.working().is_empty() and game.sell_fitting(:clay_bowl) == :ice_bed
+  expect game.stall.cash == 13
+}
+
+test "no upkeep is taken after the last Saturday night, or once goodwill has run out" {
+  var finished = fitted_out(game_with([], []), [(:big_bag, :heat_lamp)], cash: 30)
+  _ = pass_hours(edit finished, 28 * 24)
+  expect finished.ending == :season_over and finished.stall.cash == 30 - 27
+
+  var shut = fitted_out(game_with([], List.filled(4, (1, 1))), [(:big_bag, :heat_lamp)], cash: 30)
+  _ = pass_hours(edit shut, 25)
+  expect shut.ending == :goodwill_gone and shut.stall.cash == 29
 }

@@ -1,8 +1,9 @@
 // What happens at the stall, in words.
 import ./calendar
+import ./fitting { Fitting }
 import ./fruit { Kind, Piece }
 import ./game { Ending, Event, Game, Visit }
-import ./layout { Slot }
+import ./layout { Container, Slot }
 import ./stall { Refusal }
 
 pub type Tone = plain | notice | good | bad
@@ -47,6 +48,28 @@ pub fn morning(played: Game) -> Line {
   }
 
   Line { text: "{calendar.name(played.day)} morning, {played.weather()}°. {agenda}", tone: :notice }
+}
+
+// One line for each kind of fitting that's off, so that they all fit under the stall.
+pub fn outages(played: Game) -> List<Line> {
+  Fitting.all.filter_map(unpaid => outage(played, unpaid))
+}
+
+fn outage(played: Game, unpaid: Fitting) -> Line? {
+  containers = Container.all.filter(container => {
+    played.stall.fitted_in(container) is some(fitted)
+      and fitted.fitting == unpaid
+      and not fitted.is_on(played.day)
+  })
+
+  text: Text = match containers {
+    [] => return none
+    [only] =>
+      "{unpaid.title} off in {place(only.first)}: the till couldn't pay today's ${unpaid.upkeep}."
+    else => "{unpaid.title}s off: {containers.map(each => each.title.lower_ascii()).join(", ")}"
+  }
+
+  Line { text, tone: :bad }
 }
 
 pub fn about(event: Event) -> Line {

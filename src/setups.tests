@@ -2,9 +2,10 @@
 import random
 import ./calendar { Day }
 import ./customer { Customer, Wish }
+import ./fitting { Fitting }
 import ./fruit { Points }
 import ./game { Event, Game }
-import ./layout { Slot, Weather }
+import ./layout { Container, Slot, Weather }
 import ./season { Order, PasserBy, Season }
 import ./stall { Stall }
 
@@ -34,6 +35,31 @@ pub fn game_with(
 
   for day, degrees in weather { ahead.weather[day] = degrees }
   Game.start(ahead, shop, random.new(1))
+}
+
+// Wastes money on lemons, by way of the last slot.
+pub fn spend_down_to(edit played: Game, cash: Int) {
+  while played.stall.cash > cash {
+    played.buy(:lemon, 23)
+    _ = played.compost(23)
+  }
+}
+
+// Starts a game again, with these fittings and this much in the till.
+pub fn fitted_out(opening: Game, fittings: [(Container, Fitting)], cash: u8) -> Game {
+  var shop = copy opening.stall
+  for _ in 0..2 {
+    // A windfall pays for it all.
+    slot = shop.shelves.find(none) else panic("the stall is full")
+    shop.buy(:lemon, 0, slot, 0)
+    wish = Wish { kind: :lemon, target: 0, tolerance: 0 }
+    _ = shop.serve(Customer { name: "Walt", wish, count: 1, price: 255 }, 0)
+  }
+
+  var played = Game.start(opening.season, shop, random.new(1))
+  for (container, chosen) in fittings { played.buy_fitting(chosen, container) }
+  spend_down_to(edit played, cash)
+  played
 }
 
 pub fn pass_hours(edit played: Game, hours: Int) -> List<Event> {

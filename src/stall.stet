@@ -61,7 +61,7 @@ pub type Stall {
   claim every container: Container {
     if @fittings[Int(container)] is some(fitted) { fits(fitted.fitting, container.form) }
   }
-  claim every method except [buy_fitting, sell_fitting] {
+  claim every method except [buy_fitting, sell_fitting, pay_upkeep] {
     @fittings == old @fittings and @payments == old @payments
   }
   // Ripeness never goes backward.
@@ -234,6 +234,22 @@ pub spec fn is_fitting_sold(before: Stall, after: Stall, container: Container, d
     and after.payments
       == before.payments + [Payment { reason: :sold, fitting: fitted.fitting, container, day }]
     and has_same_fruit_and_gas(before, after)
+}
+
+// A fitting that the till can't pay for in full is charged nothing, and so is off for the day.
+pub fn Stall.pay_upkeep(edit self, day: Day) {
+  claim @payments
+    == old @payments + fitting.upkeep_of(old @fittings, container_count, old @cash, day)
+  claim has_same_fruit_and_gas(old self, self)
+
+  for container in Container.all {
+    owned = @fitted_in(container)?.fitting else continue
+    if 0 < owned.upkeep <= @cash {
+      @fittings[Int(container)] = Fitted { fitting: owned, paid_for: day }
+      @payments.push(Payment { reason: :upkeep, fitting: owned, container, day })
+      @cash -= owned.upkeep
+    }
+  }
 }
 
 spec fn has_same_fruit_and_gas(before: Stall, after: Stall) -> Bool {

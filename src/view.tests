@@ -1,9 +1,10 @@
 // A Session runs the view with no terminal.
+import ./fitting { Fitting }
 import ./fruit { Points }
 import ./game { Game }
-import ./layout { Slot }
+import ./layout { Container, Slot }
 import ./news
-import ./setups { game_with, pass_hours }
+import ./setups { fitted_out, game_with, pass_hours }
 
 type Player { app: App, session: ui.Session }
 
@@ -429,4 +430,19 @@ test "the longest description of a piece fits the screen" {
   var player = Player(game_with([], []))
   screen = player.press("jh14" + "nnnnnnn\r" + "nn")
   expect screen.contains("Avocado 100, rotten") and screen.contains("30 flies, ruined")
+}
+
+test "the news names every fitting that went off, even with the gas overlay open" {
+  var fittings = Container.all[..6].map(container => (container, Fitting.heat_lamp))
+  var player = Player(fitted_out(game_with([], []), fittings, cash: 5))
+  expect player.press("gn")
+    .contains("Heat lamp off in the big bag: the till couldn't pay today's $1.")
+  expect player.press("n")
+    .contains("Heat lamps off: sunny tray, shady tray, clay bowl, blue bowl, small bag, big bag")
+
+  fittings[1].1 = :ice_bed
+  player = Player(fitted_out(game_with([], []), fittings, cash: 2))
+  screen = player.press("gn")
+  expect screen.contains("Monday morning") and screen.contains("Ice bed off in the shady tray")
+  expect screen.contains("Heat lamps off: blue bowl, small bag, big bag")
 }
