@@ -50,6 +50,7 @@ pub fn Forecast.new(played: Game) -> Forecast {
   orders = played.open_orders()
   for day in played.day..min(played.day + days_ahead + 1, calendar.season_days) {
     if day > played.day {
+      rehearsal.shop.pay_upkeep(day)
       forecast.mornings.push(Morning { day, shelves: rehearsal.shop.shelves })
     }
 
@@ -73,7 +74,9 @@ pub fn Forecast.new(played: Game) -> Forecast {
 
 fn Rehearsal.pass_hour(edit self, ahead: Season, day: Day, hour: Hour) {
   if ahead.passing_at(day, hour) is some(passer) { _ = @shop.serve(passer, day) }
-  climate = Climate { weather: ahead.weather[day] }
+
+  // The quiet stall takes no money, so it's the real till that decides what's on in both.
+  climate = Climate(ahead.weather[day], @shop.fittings, day)
   @shop.pass_hour(climate)
   @quiet.pass_hour(climate)
 }

@@ -1,9 +1,10 @@
 import random
 import ./customer { Customer }
+import ./fitting { Fitting }
 import ./fruit { Kind, Points }
 import ./layout { Slot, Weather }
 import ./season { PasserBy }
-import ./setups { game_with, pass_hours }
+import ./setups { fitted_out, game_with, pass_hours }
 
 fn outlooks(peaches: [(Slot, Points)], orders: [(Day, u8)]) -> List<Outlook> {
   Forecast(game_with(peaches, orders)).outlooks.map(((_, seen)) => seen)
@@ -138,6 +139,57 @@ test "it comes true from any hour of the season, in any weather" (
     _ = pass_hours(edit played, 24 - played.hour)
     expect played.day == morning.day and played.stall.shelves == morning.shelves
   }
+}
+
+// A fitting for each container, which is left out if it doesn't fit.
+type Outfit = [Fitting?; layout.container_count]
+
+fn installed(outfit: Outfit) -> List<(Container, Fitting)> {
+  Container.all.filter_map(container => {
+    chosen = try outfit[Int(container)]
+    if fitting.fits(chosen, container.form) { some((container, chosen)) } else { none }
+  })
+}
+
+type Pittance = u8 where it <= 12
+
+test "it comes true all week while fittings go off, and sales bring them back on" (
+  seed: Int,
+  outfit: Outfit,
+  cash: Pittance,
+  hours: u8,
+  kinds: [Kind; 5],
+) {
+  var opening = Game(seed)
+  for index, slot in [0, 9, 11, 14, 16] { opening.buy(kinds[index], slot) }
+  var played = fitted_out(opening, installed(outfit), cash)
+
+  // Goodwill lasts until Thursday, even if nobody is served.
+  _ = pass_hours(edit played, hours % 96)
+  (forecast, served) = (Forecast(played), played.visits.size)
+  for morning in forecast.mornings.filter(morning => morning.day <= 7) {
+    while played.day < morning.day and played.ending is none { _ = played.pass_hour() }
+    if played.ending is none { expect played.stall.shelves == morning.shelves }
+  }
+
+  for turn, visit in played.visits[served..] {
+    expect (forecast.outlooks[turn].1 != :on_track) == visit.is_disappointment()
+  }
+}
+
+test "an outlook allows for the morning when a lamp will go off" {
+  // A lemon gains 10 points in a day under the lamp, and 6 without it.
+  week = lemon_week([(4, 0)], [Wanted { day: 4, count: 1, target: 50 }], [])
+  (cash, expected): (u8, Outlook) = each((3, :on_track), (2, :too_green))
+  expect Forecast(fitted_out(week, [(:shady_tray, :heat_lamp)], cash)).outlooks[0].1 == expected
+}
+
+test "a poached piece is judged under a lamp that an earlier order keeps on" {
+  // With the lamp on every day, the lemon would be 70 on Thursday, but it's sold on Tuesday.
+  orders = [Wanted { day: 1, count: 1, target: 30 }, Wanted { day: 4, count: 1, target: 78 }]
+  week = lemon_week([(4, 30), (8, 25)], orders, [2])
+  expect Forecast(fitted_out(week, [(:shady_tray, :heat_lamp)], cash: 1)).outlooks
+    is [(_, :on_track), (_, :poached)]
 }
 
 test "it stops at the end of the season" {
