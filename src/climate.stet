@@ -3,7 +3,7 @@ import arrays
 import ./calendar { Day }
 import ./fitting { Fitting, Fittings }
 import ./fruit { Celsius }
-import ./layout { Slot, Weather, container_count, container_of }
+import ./layout { Container, Slot, Weather, container_count, container_of }
 
 pub const lamp_warmth = 6
 pub const ice_chill = 10
@@ -55,3 +55,20 @@ pub fn Climate.leak_at(self, slot: Slot) -> u8 {
 }
 
 pub fn Climate.has_trap_at(self, slot: Slot) -> Bool { @fitting_at(slot) == :fly_trap }
+
+// The temperature in the warmest container, taking every lamp as on and every ice bed as off.
+pub fn warmest(weather: Weather, fittings: Fittings) -> Celsius {
+  // No container is really warmer, whichever fittings are paid for.
+  claim every today: Day {
+    every slot: Slot {
+      Climate(weather, fittings, today).temperature_at(slot) <= result
+    }
+  }
+
+  lamps =
+    arrays.map(fittings, held => if held?.fitting == :heat_lamp { held?.fitting } else { none })
+  lit = Climate { weather, working: lamps }
+  var highest: Celsius = layout.cooler_temperature
+  for container in Container.all { highest = max(highest, lit.temperature_at(container.first)) }
+  highest
+}

@@ -1,6 +1,6 @@
 import ./air { Air }
 import ./flies
-import ./layout { Container, Shelves, slot_count }
+import ./layout { Shelves, slot_count }
 
 fn with_only(fitting: Fitting, container: Container, weather: Weather = 20) -> Climate {
   var climate = Climate { weather }

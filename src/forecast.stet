@@ -5,7 +5,7 @@ import ./climate { Climate }
 import ./customer { Wish }
 import ./fruit { Piece }
 import ./game { Game }
-import ./layout { Container, Shelves }
+import ./layout { Shelves }
 import ./season { Order, Season }
 import ./stall { Stall }
 
@@ -165,14 +165,15 @@ fn Adviser.could_yet_suit(self, id: Size, order: Order) -> Bool {
   piece.points() <= wish.target + wish.tolerance
 }
 
-// It would still be too green after every remaining hour in the sunny tray and the thickest gas.
+// It would still be too green after every remaining hour in the warmest container and the thickest
+// gas.
 fn Adviser.is_too_late(self, piece: Piece, order: Order) -> Bool {
   var hurried = piece
   for day in @played.day..order.day {
-    sunny = layout.temperature_at(Container.sunny_tray.first, @played.season.weather[day])
+    warmest = climate.warmest(@played.season.weather[day], @played.stall.fittings)
     first_hour = if day == @played.day { @played.hour } else { 0 }
     for _ in first_hour..calendar.hours_per_day {
-      hurried = hurried.ripened(sunny, fruit.saturated)
+      hurried = hurried.ripened(warmest, fruit.saturated)
     }
   }
 

@@ -2,7 +2,7 @@ import random
 import ./customer { Customer }
 import ./fitting { Fitting }
 import ./fruit { Kind, Points }
-import ./layout { Slot, Weather }
+import ./layout { Container, Slot, Weather }
 import ./season { PasserBy }
 import ./setups { fitted_out, game_with, pass_hours }
 
@@ -205,6 +205,8 @@ data Rush {
   weather: [Weather; calendar.season_days],
   count: Count,
   hours: HoursToGo,
+  outfit: Outfit,
+  cash: Pittance,
 }
 
 type HoursToGo = Int where 1 <= it <= 96
@@ -221,16 +223,21 @@ fn Rush.game(self, lowest: Int) -> Game {
   wish = Wish { kind: @kind, target: lowest + 10, tolerance: 10 }
   buyer = Customer { name: "Ida", wish, count: @count, price: 5 }
   order = Order { customer: buyer, dish: :picnic, day: @due() }
-  var played = Game.start(Season { weather: @weather, orders: [order] }, shop, random.new(1))
+  opening = Game.start(Season { weather: @weather, orders: [order] }, shop, random.new(1))
+  var played = fitted_out(opening, installed(@outfit), @cash)
   _ = pass_hours(edit played, @due() * 24 - @hours)
   played
 }
 
-// How ripe a piece would be on that morning, if it waited in the sunny tray and 99 ppm of gas.
+// How ripe a piece would be on that morning, if it waited in the warmest container and 99 ppm of
+// gas. That's the sunny tray, unless another has a lamp and it doesn't.
 fn at_best(played: Game, piece: Piece, day: Day) -> Points {
+  lamps =
+    Container.all.filter(container => played.stall.fitted_in(container)?.fitting == :heat_lamp)
+  warmth = if lamps.has(:sunny_tray) { 10 } else if lamps.is_empty() { 4 } else { 6 }
   var hurried = piece
   for hour in played.day * 24 + played.hour..day * 24 {
-    hurried = hurried.ripened(played.season.weather[hour / 24] + 4, 9900)
+    hurried = hurried.ripened(played.season.weather[hour / 24] + warmth, 9900)
   }
 
   hurried.points()

@@ -37,28 +37,25 @@ pub fn game_with(
   Game.start(ahead, shop, random.new(1))
 }
 
-// Wastes money on lemons, by way of the last slot.
-pub fn spend_down_to(edit played: Game, cash: Int) {
-  while played.stall.cash > cash {
-    played.buy(:lemon, 23)
-    _ = played.compost(23)
-  }
-}
-
 // Starts a game again, with these fittings and this much in the till.
 pub fn fitted_out(opening: Game, fittings: [(Container, Fitting)], cash: u8) -> Game {
   var shop = copy opening.stall
-  for _ in 0..2 {
-    // A windfall pays for it all.
-    slot = shop.shelves.find(none) else panic("the stall is full")
-    shop.buy(:lemon, 0, slot, 0)
-    wish = Wish { kind: :lemon, target: 0, tolerance: 0 }
-    _ = shop.serve(Customer { name: "Walt", wish, count: 1, price: 255 }, 0)
-  }
+
+  // A very dear lemon pays for it all. It's sold from the first slot, so that it wins any tie.
+  spare = shop.shelves.find(none) else panic("the stall is full")
+  shop.swap(0, spare)
+  shop.buy(:lemon, 0, 0, 0)
+  wish = Wish { kind: :lemon, target: 0, tolerance: 0 }
+  _ = shop.serve(Customer { name: "Walt", wish, count: 1, price: 255 }, 0)
+  shop.swap(0, spare)
 
   var played = Game.start(opening.season, shop, random.new(1))
   for (container, chosen) in fittings { played.buy_fitting(chosen, container) }
-  spend_down_to(edit played, cash)
+  while played.stall.cash > cash {
+    played.buy(:lemon, spare)
+    _ = played.compost(spare)
+  }
+
   played
 }
 
