@@ -2,6 +2,7 @@
 part proofs/books
 
 import ./calendar { Week, week_of }
+import ./fitting { Payment, Reason, till_change }
 import ./fruit { Kind }
 import ./game { Game, Visit }
 import ./stall { Composted, Purchase, Sale }
@@ -11,6 +12,7 @@ pub data Books {
   sales: List<Sale>,
   disappointments: List<Visit>,
   compost: List<Composted>,
+  payments: List<Payment>,
 }
 
 // One kind's pieces in one week. `carried` were in stock as it began.
@@ -26,6 +28,7 @@ pub fn Books.new(played: Game, week: Week) -> Books {
       visit => week_of(visit.order.day) == week and visit.is_disappointment()
     ),
     compost: played.stall.compost_heap.filter(entry => week_of(entry.day) == week),
+    payments: played.stall.payments.filter(payment => week_of(payment.day) == week),
   }
 }
 
@@ -34,6 +37,7 @@ spec fn is_page(played: Game, week: Int, page: Books) -> Bool {
   page.purchases == played.stall.purchases.filter(purchase => is_in(week, purchase.day))
     and page.sales == played.stall.sales.filter(sale => is_in(week, sale.day))
     and page.compost == played.stall.compost_heap.filter(entry => is_in(week, entry.day))
+    and page.payments == played.stall.payments.filter(payment => is_in(week, payment.day))
     and page.disappointments
       == played.visits.filter(visit => is_in(week, visit.order.day) and is_short(visit))
 }
@@ -53,6 +57,21 @@ pub fn Books.spending(self) -> Int {
 
   @purchases.sum(purchase => Int(purchase.kind.cost))
 }
+
+pub fn Books.total_for(self, reason: Reason) -> Int {
+  @payments.sum(payment => if payment.reason == reason { Int(payment.amount()) } else { 0 })
+}
+
+pub fn Books.profit(self) -> Int {
+  claim result == profit_of(self)
+
+  income = @takings() + @total_for(:sold)
+  income - @spending() - @total_for(:bought) - @total_for(:upkeep)
+}
+
+spec fn profit_of(page: Books) -> Int { takings_of(page) - spending_of(page) + fittings_of(page) }
+
+spec fn fittings_of(page: Books) -> Int { page.payments.sum(payment => till_change(payment)) }
 
 spec fn takings_of(page: Books) -> Int { page.sales.sum(sale => Int(sale.price)) }
 

@@ -1,13 +1,22 @@
-import ./layout { Slot }
+import ./fitting { Fitting }
+import ./layout { Container, Slot }
 import ./setups { game_with, pass_hours }
 
-type Step = buy(Kind, Slot) | swap(Slot, Slot) | compost(Slot) | wait(u8)
+type Step =
+  | buy(Kind, Slot)
+  | swap(Slot, Slot)
+  | compost(Slot)
+  | buy_fitting(Fitting, Container)
+  | sell_fitting(Container)
+  | wait(u8)
 
 fn play(edit played: Game, step: Step) {
   match step {
     :buy(kind, slot) => played.buy(kind, slot)
     :swap(a, b) => played.swap(a, b)
     :compost(slot) => _ = played.compost(slot)
+    :buy_fitting(chosen, container) => played.buy_fitting(chosen, container)
+    :sell_fitting(container) => _ = played.sell_fitting(container)
     :wait(hours) => for _ in 0..hours {
       if played.ending is none { _ = played.pass_hour() }
     }
@@ -21,7 +30,8 @@ test "the books agree with the shelves, the till and the visits" (seed: Int, ste
   }
 
   pages = List.filled_by(played.week() + 1, week => Books(played, week))
-  expect played.stall.cash == 40 + pages.sum(page => page.takings() - page.spending())
+  expect played.stall.cash == 40 + pages.sum(page => page.profit())
+  expect pages.flat_map(page => page.payments) == played.stall.payments
   expect pages.flat_map(page => page.sales) == played.stall.sales
   expect pages.flat_map(page => page.compost) == played.stall.compost_heap
   expect pages.flat_map(page => page.disappointments)
@@ -42,4 +52,19 @@ test "Saturday night belongs to the old week, and Sunday morning to the new one"
   expect Tally(played, 1, :lemon) == Tally { carried: 1, composted: 1 }
   expect Books(played, 0).disappointments.map(visit => visit.order.day) == [6]
   expect Books(played, 1).disappointments.map(visit => visit.order.day) == [7]
+}
+
+test "a lamp bought on Saturday evening warms at once, and its first upkeep is in the new week" {
+  var played = game_with([], [])
+  _ = pass_hours(edit played, 6 * 24 + 12)
+  expect calendar.clock(played.hour) == "20:00"
+  played.buy(:lemon, 4)
+  played.buy_fitting(:heat_lamp, :shady_tray)
+  warmed = played.stall.shelves[4]?.ripened(26, 0)
+  _ = pass_hours(edit played, 1)
+  expect played.stall.shelves[4] == warmed
+
+  _ = pass_hours(edit played, 11)
+  pages = [0, 1].map(week => Books(played, week))
+  expect pages.map(page => (page.total_for(:bought), page.total_for(:upkeep))) == [(16, 0), (0, 1)]
 }

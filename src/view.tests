@@ -273,7 +273,7 @@ test "the books open after Saturday, and list sales, disappointments and compost
   expect player.press("cb").contains("Week 1 so far")
   screen = player.press("bnnnnnnn")
   expect screen.contains("Peach               0       2       1       1       0")
-  expect screen.contains("Profit      $1")
+  expect screen.contains("Profit             $1")
   expect screen.contains("Sun  Ida wanted 2 peaches for a picnic, and found only 1.")
   expect screen.contains("Sun  Peach 85, spotted")
   expect screen.contains("Sun  Peach 50, ripe        Ida           $7")
@@ -302,35 +302,37 @@ test "each figure in the books is under its own heading, on its own week's page"
 
   var player = Player(played)
   expect page_rows(player.press("b")) == [
-    "Week 2 so far     had  bought    sold compost    left    Money",
-    "Banana              0       0       0       0       0    Takings    $14",
-    "Apple               0       0       0       0       0    Spent      $15",
-    "Peach               4       5       2       1       6    Loss        $1",
-    "Avocado             0       0       0       0       0",
-    "Kiwi                1       0       0       0       1",
-    "Lemon               0       0       0       0       0",
+    "Week 2 so far     had  bought    sold compost    left  Money",
+    "Banana              0       0       0       0       0  Fruit takings     $14",
+    "Apple               0       0       0       0       0  Spent on fruit    $15",
+    "Peach               4       5       2       1       6  Fittings bought    $0",
+    "Avocado             0       0       0       0       0  Fittings sold      $0",
+    "Kiwi                1       0       0       0       1  Upkeep             $0",
+    "Lemon               0       0       0       0       0  Loss               $1",
     "Disappointments: 2",
     "Sun  Ida wanted 3 peaches for a picnic, and found only 2. +$14",
     "Mon  Ida wanted 1 peach for a picnic, and left with nothing.",
     "Sent to compost: 1",
     "Mon  Peach 16, green",
+    "Fittings bought or sold: 0",
     "Sales: 2",
     "Sun  Peach 55, ripe        Ida           $7",
     "Sun  Peach 55, ripe        Ida           $7",
   ]
 
   expect page_rows(player.press("h")) == [
-    "Week 1            had  bought    sold compost    left    Money",
-    "Banana              0       0       0       0       0    Takings     $7",
-    "Apple               0       0       0       0       0    Spent      $21",
-    "Peach               0       6       1       1       4    Loss       $14",
-    "Avocado             0       0       0       0       0",
-    "Kiwi                0       1       0       0       1",
-    "Lemon               0       0       0       0       0",
+    "Week 1            had  bought    sold compost    left  Money",
+    "Banana              0       0       0       0       0  Fruit takings      $7",
+    "Apple               0       0       0       0       0  Spent on fruit    $21",
+    "Peach               0       6       1       1       4  Fittings bought    $0",
+    "Avocado             0       0       0       0       0  Fittings sold      $0",
+    "Kiwi                0       1       0       0       1  Upkeep             $0",
+    "Lemon               0       0       0       0       0  Loss              $14",
     "Disappointments: 1",
     "Sun  Ida wanted 2 peaches for a picnic, and found only 1. +$7",
     "Sent to compost: 1",
     "Sun  Peach 85, spotted",
+    "Fittings bought or sold: 0",
     "Sales: 1",
     "Sun  Peach 50, ripe        Ida           $7",
   ]
@@ -445,4 +447,28 @@ test "the news names every fitting that went off, even with the gas overlay open
   screen = player.press("gn")
   expect screen.contains("Monday morning") and screen.contains("Ice bed off in the shady tray")
   expect screen.contains("Heat lamps off: blue bowl, small bag, big bag")
+}
+
+test "the books list each fitting bought or sold, and give that money apart from fruit" {
+  var played = Game(7)
+  played.buy_fitting(:heat_lamp, :shady_tray)
+  _ = pass_hours(edit played, 24)
+  _ = played.sell_fitting(:shady_tray)
+
+  var player = Player(played)
+  expect page_rows(player.press("b")) == [
+    "Week 1 so far     had  bought    sold compost    left  Money",
+    "Banana              0       2       0       0       2  Fruit takings      $0",
+    "Apple               0       1       0       0       1  Spent on fruit    $13",
+    "Peach               0       0       0       0       0  Fittings bought   $16",
+    "Avocado             0       1       0       0       1  Fittings sold      $8",
+    "Kiwi                0       1       0       0       1  Upkeep             $1",
+    "Lemon               0       0       0       0       0  Loss              $22",
+    "Disappointments: 0",
+    "Sent to compost: 0",
+    "Fittings bought or sold: 2",
+    "Sun  Heat lamp bought      Shady tray    $16",
+    "Mon  Heat lamp sold        Shady tray    $8",
+    "Sales: 0",
+  ]
 }

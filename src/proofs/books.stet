@@ -54,10 +54,24 @@ pub proof fn each_disappointment_is_listed_once(played: Game, pages: [Books], vi
   )
 }
 
+// So could two payments, if a fitting is sold and bought again on one day.
+pub proof fn each_payment_is_listed_once(played: Game, pages: [Books], payment: Payment) {
+  require are_all_pages(played, pages)
+  claim pages.sum(page => page.payments.count(listed => listed == payment))
+    == played.stall.payments.count(made => made == payment)
+
+  sum_over_pages(
+    pages,
+    page => page.payments.count(listed => listed == payment),
+    played.stall.payments,
+    made => made.day,
+    made => Int(made == payment),
+  )
+}
+
 pub proof fn profits_add_up_to_the_till(played: Game, pages: [Books]) {
   require are_all_pages(played, pages)
-  claim played.stall.cash
-    == 40 + pages.sum(page => takings_of(page)) - pages.sum(page => spending_of(page))
+  claim played.stall.cash == 40 + pages.sum(page => profit_of(page))
 
   sum_over_pages(
     pages,
@@ -72,6 +86,13 @@ pub proof fn profits_add_up_to_the_till(played: Game, pages: [Books]) {
     played.stall.purchases,
     purchase => purchase.day,
     purchase => Int(purchase.kind.cost),
+  )
+  sum_over_pages(
+    pages,
+    page => fittings_of(page),
+    played.stall.payments,
+    payment => payment.day,
+    payment => till_change(payment),
   )
 }
 

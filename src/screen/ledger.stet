@@ -3,6 +3,7 @@ import extra/term_ui as ui
 import extra/tui { Run }
 import /src/books { Books, Tally }
 import /src/calendar { Week, short_name }
+import /src/fitting { Payment }
 import /src/fruit { Kind, Piece }
 import /src/game { Game }
 import /src/news
@@ -19,7 +20,7 @@ pub fn show(played: Game, week: Week) {
       panels.line([run("")])
     }
 
-    ui.row(height: :fit, gap: 4, () => {
+    ui.row(height: :fit, gap: 2, () => {
       stock_table(played, week, "Week {week + 1}{if is_open { " so far" } else { "" }}")
       money(page)
     })
@@ -48,11 +49,14 @@ fn stock_table(played: Game, week: Week, title: Str) {
 }
 
 fn money(page: Books) {
-  profit = page.takings() - page.spending()
+  profit = page.profit()
   ui.column(() => {
     panels.line([run("Money", :accent)])
-    panels.line([run(money_row("Takings", page.takings()))])
-    panels.line([run(money_row("Spent", page.spending()))])
+    panels.line([run(money_row("Fruit takings", page.takings()))])
+    panels.line([run(money_row("Spent on fruit", page.spending()))])
+    panels.line([run(money_row("Fittings bought", page.total_for(:bought)))])
+    panels.line([run(money_row("Fittings sold", page.total_for(:sold)))])
+    panels.line([run(money_row("Upkeep", page.total_for(:upkeep)))])
     panels.line([
       if profit < 0 {
         run(money_row("Loss", -profit), :bad)
@@ -63,7 +67,7 @@ fn money(page: Books) {
   })
 }
 
-fn money_row(title: Str, dollars: Int) -> Text { title.pad_end(9) + "${dollars}".pad_start(5) }
+fn money_row(title: Str, dollars: Int) -> Text { title.pad_end(15) + "${dollars}".pad_start(6) }
 
 fn describe(piece: Piece) -> Text {
   "{piece.kind.title} {piece.points()}, {piece.stage().name}{if piece.is_flyblown() { " and full of flies" } else { "" }}"
@@ -79,7 +83,18 @@ fn entries(page: Books) -> List<Run> {
       "{short_name(sale.day)}  {describe(sale.piece).pad_end(22)}{sale.buyer.pad_end(14)}${sale.price}"
     )
   )
-  section("Disappointments", let_down) + section("Sent to compost", wasted) + section("Sales", sold)
+  deals = page.payments.filter(payment => payment.reason != :upkeep).map(deal => deal_row(deal))
+  section("Disappointments", let_down)
+    + section("Sent to compost", wasted)
+    + section("Fittings bought or sold", deals)
+    + section("Sales", sold)
+}
+
+fn deal_row(deal: Payment) -> Run {
+  what = "{deal.fitting.title} {deal.reason.name}"
+  run(
+    "{short_name(deal.day)}  {what.pad_end(22)}{deal.container.title.pad_end(14)}${deal.amount()}"
+  )
 }
 
 fn section(title: Str, rows: List<Run>) -> List<Run> {
