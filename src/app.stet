@@ -1,13 +1,15 @@
 // The state of the interface, and what the player can do to it.
 import ./calendar { Week }
+import ./fitting { Fitting }
 import ./fruit { Kind }
 import ./game { Game }
 import ./history
 import ./layout { Shelves, Slot, container_of, slot_count }
 import ./news { Line }
-import ./stall
+import ./stall { Refusal }
 
-pub type Page = stall | books(Week) | guide | quitting
+// The fittings page is for the cursor's container, and says why its last key was refused.
+pub type Page = stall | fittings(Refusal?) | books(Week) | guide | quitting
 
 pub type App {
   pub readonly game: Game,
@@ -112,6 +114,43 @@ pub fn App.compost(edit self) {
   slot = @picked.take() else @cursor
   piece = @game.compost(slot) catch refusal { return @tell(news.refused(refusal, slot)) }
   @tell(news.composted(piece))
+}
+
+// Does nothing once the game has ended.
+pub fn App.open_fittings(edit self) {
+  if @game.ending is none { (@page, @is_running) = (:fittings(none), false) }
+}
+
+pub fn App.buy_fitting(edit self, chosen: Fitting) {
+  claim if stall.can_fit(old @game.stall, chosen, container_of(@cursor)) {
+    stall.is_fitting_bought(old @game.stall, @game.stall, chosen, container_of(@cursor), @game.day)
+  } else {
+    @game == old @game
+  }
+
+  @game.buy_fitting(chosen, container_of(@cursor)) catch refusal {
+    @page = :fittings(refusal)
+    return
+  }
+
+  @tell(news.fitting_bought(chosen, @cursor))
+  @go_back()
+}
+
+pub fn App.sell_fitting(edit self) {
+  claim if (old @game.stall).fitted_in(container_of(@cursor)) is none {
+    @game == old @game
+  } else {
+    stall.is_fitting_sold(old @game.stall, @game.stall, container_of(@cursor), @game.day)
+  }
+
+  sold = @game.sell_fitting(container_of(@cursor)) catch refusal {
+    @page = :fittings(refusal)
+    return
+  }
+
+  @tell(news.fitting_sold(sold, @cursor))
+  @go_back()
 }
 
 pub fn App.run_or_pause(edit self) {

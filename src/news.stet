@@ -23,6 +23,14 @@ pub fn composted(piece: Piece) -> Line {
   Line { text: "Composted a {piece.stage().name} {piece.kind.name}." }
 }
 
+pub fn fitting_bought(chosen: Fitting, slot: Slot) -> Line {
+  Line { text: "{chosen.title} bought for {place(slot)}. -${chosen.price}" }
+}
+
+pub fn fitting_sold(sold: Fitting, slot: Slot) -> Line {
+  Line { text: "{sold.title} sold from {place(slot)}. +${sold.resale()}" }
+}
+
 pub fn refused(refusal: Refusal, slot: Slot) -> Line {
   text: Text = match refusal {
     :slot_taken => "There's no room in {place(slot)}."

@@ -3,8 +3,11 @@ import extra/term_ui as ui
 import extra/tui { Key }
 import ./app { App }
 import ./calendar { Week }
+import ./fitting { Fitting }
 import ./forecast { Forecast }
 import ./fruit { Kind }
+import ./layout
+import ./screen/catalog
 import ./screen/guide
 import ./screen/haze
 import ./screen/inspector
@@ -13,6 +16,7 @@ import ./screen/orders
 import ./screen/palette { Ink }
 import ./screen/panels
 import ./screen/shelves
+import ./stall { Refusal }
 
 const screen_columns = 80
 const screen_rows = 24
@@ -25,6 +29,7 @@ pub fn show(edit app: App) {
       ui.spacer()
       ui.column(width: :fixed(screen_columns), () => match app.page {
         :stall => stall_screen(edit app)
+        :fittings(refusal) => fittings_screen(edit app, refusal)
         :books(week) => books_screen(edit app, week)
         :guide => guide_screen(edit app)
         :quitting => quitting_screen(edit app)
@@ -62,7 +67,8 @@ fn stall_screen(edit app: App) {
   panels.keys([
     ("Enter", if app.picked is none { "pick up" } else { "put down" }),
     ("c", "compost"),
-    ("Space", if app.is_running { "pause" } else { "run the day" }),
+    ("Space", if app.is_running { "stop" } else { "run" }),
+    ("f", "fittings"),
     ("g", "gas"),
     ("b", "books"),
     ("?", "help"),
@@ -95,9 +101,29 @@ fn stall_keys(edit app: App) {
   if ui.is_pressed(:escape) { app.put_back() }
   if is_typed('c') { app.compost() }
   if is_typed(' ') { app.run_or_pause() }
+  if is_typed('f') { app.open_fittings() }
   if is_typed('g') { app.shows_gas = not app.shows_gas }
   if is_typed('b') { app.open_books(app.game.week()) }
   if is_typed('n') { app.skip_to_morning() }
+  shared_keys(edit app)
+}
+
+fn fittings_screen(edit app: App, refusal: Refusal?) {
+  panels.header(app.game)
+  catalog.show(app.game, layout.container_of(app.cursor), refusal)
+  panels.keys([
+    ("1-4", "buy"),
+    ("s", "sell for half price"),
+    ("Esc", "back to the stall"),
+    ("q", "quit"),
+  ])
+
+  for index, chosen in Fitting.all {
+    if is_typed(Char(u8(index) + '1')) { app.buy_fitting(chosen) }
+  }
+
+  if is_typed('s') { app.sell_fitting() }
+  if ui.is_pressed(:escape) { app.go_back() }
   shared_keys(edit app)
 }
 

@@ -358,6 +358,8 @@ test "? opens the guide, which fits the screen" {
   screen = player.press("?")
   expect screen.contains("80 spotted")
     and screen.contains("Eggs     () means")
+    and screen.contains("Fittings A container takes one")
+    and screen.contains("f fittings")
     and screen.contains("Press Enter")
     and not screen.contains("…")
   expect player.press(each("\r", "?", "\x1b")).contains("Sunday 8:00")
@@ -388,6 +390,7 @@ table Stroke | keys: Str {
   escape     | "\x1b"
   books      | "b"
   guide      | "?"
+  fittings   | "f"
   space      | " "
 }
 
@@ -471,4 +474,123 @@ test "the books list each fitting bought or sold, and give that money apart from
     "Mon  Heat lamp sold        Shady tray    $8",
     "Sales: 0",
   ]
+}
+
+// From the first slot, these keys open the shady tray's fittings.
+const fit_shady_tray = "llllf"
+
+fn Player.cash(self) -> Int { @app.game.stall.cash }
+
+test "f pauses the clock, and shows the till, what's fitted and what's on offer" {
+  var player = Player(fitted_out(game_with([], []), [(:shady_tray, :ice_bed)], cash: 1))
+  _ = player.press("n " + fit_shady_tray)
+  expect page_rows(player.wait(3)) == [
+    "Fittings for the shady tray · $1 in the till",
+    "Ice bed fitted, and off today. It sells for $12.",
+    "1 Gas filter  $10   no upkeep         fits any container",
+    "Half of the gas escapes each hour, in place of the usual leak.",
+    "2 Heat lamp   $16   upkeep $1 a day   fits any but the cooler",
+    "It's 6° warmer.",
+    "3 Fly trap    $20   no upkeep         fits any container",
+    "No piece here gets flies or gives any. From 80 up, it breeds its own.",
+    "4 Ice bed     $24   upkeep $2 a day   fits a tray or a bowl",
+    "It's 10° colder, but never below 7°.",
+    "Upkeep starts tomorrow. What the till can't pay for is off for the day.",
+  ]
+
+  _ = player.press("\x1b")
+  screen = player.wait(3)
+  expect screen.contains("Monday 8:00") and screen.contains("outlook")
+}
+
+test "the keys under the stall all fit, whatever is going on" {
+  var player = Player(game_with([(0, 10)], []))
+  expect player.press(each("", " ", "\r"))
+    .lines()[23]
+    .trim_end()
+    .ends_with("f fittings  g gas  b books  ? help  q quit")
+}
+
+test "a piece stays in hand while a fitting is bought, or isn't" {
+  var player = Player(game_with([(0, 10)], []))
+  expect player.press("\rjf" + each("1", "\x1b")).contains("put down")
+  expect player.app.game.stall.purchases.size == 1
+}
+
+test "a filter slows the opening chain reaction" {
+  var bare = Player(Game(7)), player = Player(Game(7))
+  expect bare.press("n").contains("Ban23 Ban96 Avo25 Kiw15")
+  expect player.press(fit_shady_tray + "1").contains("Gas filter bought for the shady tray. -$10")
+  expect player.press("n").contains("Ban21 Ban94 Avo20 Kiw10") and player.cash() == 17
+}
+
+test "a lamp warms its tray until it's sold" {
+  var player = Player(Game(7))
+  var screen = player.press(fit_shady_tray + "2")
+  expect screen.contains("Shady tray 29°")
+    and inspected(screen).contains("29°")
+    and player.cash() == 11
+  screen = player.press("n")
+  expect screen.contains("Shady tray 30°") and screen.contains("Ban34  rot  Avo39 Kiw25")
+  expect player.cash() == 10
+  screen = player.press("fs")
+  expect screen.contains("Shady tray 24°") and player.cash() == 18
+  expect screen.contains("Heat lamp sold from the shady tray. +$8")
+}
+
+test "a trap keeps a rotten banana's flies to itself, so its neighbors still sell" {
+  var player = Player(Game(7))
+  screen = player.press(fit_shady_tray + "3nn")
+  expect screen.lines()[0].contains(" 10 flies") and not screen.contains("()")
+  expect player.app.game.stall.shelves[5]?.flies() == 10
+  _ = player.press("n")
+  expect player.app.game.stall.sales.map(sale => (sale.piece.kind, sale.piece.points(), sale.buyer))
+    == [(:banana, 42, "A passer-by"), (:avocado, 46, "A passer-by")]
+  expect player.cash() == 18
+}
+
+test "an ice bed chills its tray until the till runs short, as was forecast" {
+  var player = Player(Game(7))
+  screen = player.press(fit_shady_tray + "4")
+  expect screen.contains("Shady tray 13°") and player.cash() == 3
+  expect screen.contains("Mon 24° 12   Tue 22° 16   Wed 24° 31")
+  expect player.press("n").contains("Shady tray 14°") and player.cash() == 1
+  tuesday = player.press("n")
+  expect tuesday.contains("Ice bed off in the shady tray: the till couldn't pay today's $2.")
+  expect tuesday.contains("Shady tray 22°") and player.cash() == 1
+  expect inspected(player.press("n")).starts_with("Banana 31,")
+}
+
+test "a refusal stays on the fittings page, with its reason" {
+  (keys, reason) = each(
+    ("jhf2", "That doesn't fit the cooler."),
+    ("hf4", "That doesn't fit the small bag."),
+    ("lllfs", "There's nothing to sell in the blue bowl."),
+    ("f3", "There's already a fitting in the clay bowl."),
+    ("lllf3", "You can't afford that."),
+  )
+  var player = Player(Game(7))
+  expect player.press("jfs").contains("There's nothing to sell in the clay bowl.")
+  _ = player.press("1")
+  before = copy player.app.game.stall
+  screen = player.press(keys)
+  expect screen.contains("Fittings for") and screen.contains(reason)
+  expect player.app.game.stall == before and player.cash() == 17
+  expect not player.press("\x1b").contains(reason) and not player.press("f").contains(reason)
+}
+
+test "a lamp anywhere makes it worth buying for an order, until it's sold" {
+  var player = Player(Game(8))
+  expect player.press("nnn").contains("Sat 1 lemon   45-65 1 short")
+  screen = player.press("kf2")
+  expect screen.contains("Sat 1 lemon   45-65 buy 1")
+  expect screen.contains("Thu 1 peach   62-82 1 short")
+  expect player.press("fs").contains("Sat 1 lemon   45-65 1 short")
+}
+
+test "once the season has ended, f does nothing, and fittings stay unsold" {
+  var player = Player(game_with([], []))
+  ended = player.press("f1" + "nnnnnnn\r".repeat(4))
+  expect ended.contains("Season over: 0 of 0 orders filled, $30 in the till.")
+  expect player.press("fs") == ended
 }

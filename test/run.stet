@@ -33,6 +33,8 @@ fn main() {
   wait_for(terminal, edit screen, "Sunny tray")
   terminal.add("1".bytes)
   wait_for(terminal, edit screen, "Bought a green banana")
+  terminal.add("f2".bytes)
+  wait_for(terminal, edit screen, "Heat lamp bought")
   terminal.add(" ".bytes)
   wait_for(terminal, edit screen, "Monday 8:00")
   terminal.add("qy".bytes)

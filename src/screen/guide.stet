@@ -17,6 +17,7 @@ const advice: List<(Text, Text)> = [
   ("Hidden", "Nobody sees into a bag or the cooler: put fruit out on the morning."),
   ("Flies", "They breed in spotted fruit, and spread to ripe. Three ruin a piece."),
   ("Eggs", "() means no whole fly yet, but enough to spread. Customers don't mind."),
+  ("Fittings", "A container takes one filter, lamp, trap or ice bed. Some cost upkeep."),
   ("Outlook", "Forecasts assume you move nothing. Poached means a passer-by gets it."),
 ]
 
@@ -49,8 +50,9 @@ pub fn show() {
     ("c", "compost"),
   ])
   panels.keys([
-    ("Space", "run or pause the day"),
-    ("n", "skip to morning"),
+    ("Space", "run or pause"),
+    ("n", "next morning"),
+    ("f", "fittings"),
     ("g", "gas overlay"),
     ("b", "books"),
     ("q", "quit"),

@@ -57,6 +57,10 @@ pub fn latest(lines: [Line]) {
 // Each hint is a key and what it does.
 pub fn keys(hints: [(Str, Str)]) {
   var runs = List<Run>()
-  for (key, action) in hints { runs.append([run(key, :accent), run(" {action}  ", :faint)]) }
+  for (key, action) in hints {
+    if not runs.is_empty() { runs.push(run("  ")) }
+    runs.append([run(key, :accent), run(" {action}", :faint)])
+  }
+
   line(runs)
 }
