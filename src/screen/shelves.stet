@@ -1,5 +1,6 @@
-// Draws the containers and the fruit in them.
+// Draws the containers, their fittings and the fruit in them.
 import extra/tui { Frame, Style }
+import /src/fitting { Fitting }
 import /src/fruit { Piece }
 import /src/game { Game }
 import /src/layout { Container, Form, Slot }
@@ -29,6 +30,13 @@ table paint(container: Container) -> Rgb {
   :cooler                => (130, 205, 240)
 }
 
+table nameplate(fitting: Fitting) -> (Str, Ink) {
+  :gas_filter => ("Filter", :plain)
+  :heat_lamp  => ("Lamp", :warning)
+  :fly_trap   => ("Trap", :plain)
+  :ice_bed    => ("Ice", :cold)
+}
+
 // The column and row of the top left corner of a slot's picture.
 fn position(slot: Slot) -> (Int, Int) {
   (column, row) = (slot % layout.columns, slot / layout.columns)
@@ -39,13 +47,22 @@ fn position(slot: Slot) -> (Int, Int) {
 pub fn draw(edit frame: Frame, played: Game, shows_gas: Bool) {
   for container in Container.all { draw_container(edit frame, container, played) }
   draw_awning(edit frame)
+  for container in Container.all { draw_fitting(edit frame, container, played) }
   for slot in 0..layout.slot_count { draw_slot(edit frame, played, slot, shows_gas) }
 }
 
 // Points at a slot from above, and lights up its tag.
 pub fn mark(edit frame: Frame, played: Game, shows_gas: Bool, slot: Slot, pointer: Str, ink: Ink) {
   (left, top) = position(slot)
-  frame.put(left + 1, top - 1, " {pointer} ", ink.style())
+  container = layout.container_of(slot)
+  if played.stall.fitted_in(container) is none or slot > container.first + 1 {
+    frame.put(left + 1, top - 1, " {pointer} ", ink.style())
+  } else {
+    // It moves to the slot's outer edge, so as not to cover the fitting's name.
+    edge = if slot == container.first { left } else { left + sprite.width - 1 }
+    frame.put(edge, top - 1, pointer, ink.style())
+  }
+
   lit = Style { ..ink.style(), reverse: true }
   frame.put(left, top + sprite.height, tag(played, slot, shows_gas), lit)
 }
@@ -93,6 +110,17 @@ fn draw_container(edit frame: Frame, container: Container, played: Game) {
   long = " {container.title} {played.climate().temperature_at(container.first)}° "
   title = if long.char_count() <= inside { long } else { " {container.title} " }
   frame.put(left + (inside - title.char_count()) / 2, top + shelf_height - 2, title, style)
+}
+
+// Its name goes on the rim, over the middle of the container's first two slots.
+fn draw_fitting(edit frame: Frame, container: Container, played: Game) {
+  fitted = played.stall.fitted_in(container) else return
+  (name, ink) = nameplate(fitted.fitting)
+  is_on = fitted.is_on(played.day)
+  label = if is_on { " {name} " } else { " {name} off " }
+  (left, top) = position(container.first)
+  indent = (2 * slot_width - 1 - label.size) / 2
+  frame.put(left + indent, top - 1, label, if is_on { ink.style() } else { Ink.bad.style() })
 }
 
 fn tag(played: Game, slot: Slot, shows_gas: Bool) -> Text {
