@@ -51,6 +51,8 @@ pub fn Climate.temperature_at(self, slot: Slot) -> Celsius {
 
 // The percentage of a slot's gas that escapes in an hour.
 pub fn Climate.leak_at(self, slot: Slot) -> u8 {
+  claim result <= 100
+
   if @fitting_at(slot) == :gas_filter { filter_leak } else { container_of(slot).form.leak }
 }
 

@@ -56,6 +56,8 @@ pub type Stall {
       - @purchases.sum(purchase => Int(purchase.kind.cost))
       + @payments.sum(payment => till_change(payment))
   claim @cash >= 0
+  // This is what shows that the till can't overflow.
+  claim @cash <= opening_cash + 255 * (@sales.size + @payments.size)
   // No fitting is there, or counts as paid for, unless the money is on record.
   claim every container: Container { @fittings[Int(container)] == on_record(@payments, container) }
   claim every container: Container {
@@ -242,7 +244,22 @@ pub fn Stall.pay_upkeep(edit self, day: Day) {
     == old @payments + fitting.upkeep_of(old @fittings, container_count, old @cash, day)
   claim has_same_fruit_and_gas(old self, self)
 
-  for container in Container.all {
+  // No fitting is lost or changed, and none is left off that the till could still pay for.
+  claim every at in 0..container_count { @fittings[at]?.fitting == (old @fittings)[at]?.fitting }
+  claim every held in @fittings {
+    if held is some(fitted) { fitted.is_on(day) or @cash < fitted.fitting.upkeep }
+  }
+
+  for turn, container in Container.all {
+    invariant @payments == old @payments + fitting.upkeep_of(old @fittings, turn, old @cash, day)
+    invariant every at in 0..container_count {
+      @fittings[at]?.fitting == (old @fittings)[at]?.fitting
+    }
+
+    invariant every at in 0..turn {
+      if @fittings[at] is some(fitted) { fitted.is_on(day) or @cash < fitted.fitting.upkeep }
+    }
+
     owned = @fitted_in(container)?.fitting else continue
     if 0 < owned.upkeep <= @cash {
       @fittings[Int(container)] = Fitted { fitting: owned, paid_for: day }

@@ -1,3 +1,4 @@
+import /src/fruit { Points }
 import /src/setups { fitted_out, game_with, pass_hours }
 
 fn picture(played: Game) -> Text {
@@ -49,7 +50,7 @@ fn fully_fitted() -> Game {
     (:big_bag, :heat_lamp),
     (:cooler, :fly_trap),
   ]
-  peaches = Container.all.map(container => (container.first, fruit.Points(5)))
+  peaches = Container.all.map(container => (container.first, Points(5)))
   var played = fitted_out(game_with(peaches, []), fittings, cash: 1)
   _ = pass_hours(edit played, 24)
   played
