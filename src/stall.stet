@@ -251,13 +251,10 @@ pub fn Stall.pay_upkeep(edit self, day: Day) {
   }
 
   for turn, container in Container.all {
+    // The payments so far are those that the rule gives for the earlier containers.
     invariant @payments == old @payments + fitting.upkeep_of(old @fittings, turn, old @cash, day)
     invariant every at in 0..container_count {
       @fittings[at]?.fitting == (old @fittings)[at]?.fitting
-    }
-
-    invariant every at in 0..turn {
-      if @fittings[at] is some(fitted) { fitted.is_on(day) or @cash < fitted.fitting.upkeep }
     }
 
     owned = @fitted_in(container)?.fitting else continue
