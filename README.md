@@ -17,6 +17,7 @@ It needs 80 columns by 24 rows, and looks best in full color. A season isn't sav
 | Enter | Pick a piece up, or put it down, swapping with what's there. Esc puts it back |
 | `c` | Compost a piece |
 | Space | Run the clock until tomorrow morning, or pause it. `n` skips straight there |
+| `f` | Open the cursor's container's fittings: `1` to `4` buys one, `s` sells it, Esc goes back |
 | `g` | Show the gas overlay: who gives gas off, and how much it hurries each piece |
 | `b` | Open the weekly books |
 | `?`, `q` | Help, quit |
@@ -35,17 +36,35 @@ on each coming morning, and beside each order is how it will go if you move noth
 | poached | A passer-by will buy it first. Hide it, or stock a spare |
 | flies | Compost whatever is spotted, rotten or ruined, and keep ripe pieces apart |
 
-A piece is too late for an order if it would still be too green after every remaining hour in the
-sunny tray and 99 ppm of gas. A new one is taken to arrive at 12. Yours will seldom do that well, so
-"buy" and "too slow" don't promise that there's time. Part of an order is still worth saving, so
-"poached", "too slow", "too fast" or "flies" about its other pieces is shown in place of "short".
+A piece is too late for an order if it would still be too green after every remaining hour in your
+warmest container, with every lamp on and every ice bed off, and 99 ppm of gas. A new one is taken
+to arrive at 12. Yours will seldom do that well, so "buy" and "too slow" don't promise that there's
+time. Part of an order is still worth saving, so "poached", "too slow", "too fast" or "flies" about
+its other pieces is shown in place of "short".
 
 A `*` on a piece is a fly, and `()` is eggs: no whole fly yet, but enough to spread them to ripe
-fruit in the same container. The line under the stall says "eggs" too. Customers ignore eggs.
+fruit in the same container, unless it has a trap. The line under the stall says "eggs" too.
+Customers ignore eggs.
+
+## Fittings
+| Key | Fitting | Price | Upkeep a day | Fits | In that container |
+|-|-|-|-|-|-|
+| `1` | Gas filter | $10 | none | any container | Half of the gas escapes each hour, in place of the usual leak |
+| `2` | Heat lamp | $16 | $1 | any but the cooler | It's 6° warmer |
+| `3` | Fly trap | $20 | none | any container | No piece gets flies from another, or gives any, inside or out. Fruit from 80 up still breeds its own |
+| `4` | Ice bed | $24 | $2 | a tray or a bowl | It's 10° colder, but never below 7° |
+
+A container holds one fitting, which is named on its rim and can't be moved. It works from the
+moment that you buy it, carries over from week to week, and sells for half its price.
+
+The price covers the first day. After that, upkeep is taken as each morning comes, container by
+container in reading order. A fitting that the till can't pay for in full is charged nothing, and
+says "off" until the next morning, even if money comes in. The forecast and the outlooks allow for
+that, though they know nothing of next week's orders or what those will pay.
 
 ## What's proved
 - Nothing that you do, and no run of hours, makes a piece less ripe, takes flies off it, brings it
-  back once it's gone, or rewrites a purchase, a sale or a composting.
+  back once it's gone, or rewrites a purchase, a sale, a composting or a payment for a fitting.
 - In each hour of the season, each unsold piece stays in its slot and gains exactly the pace for its
   kind, its gas and its container's temperature that day, until it's rotten. That pace is above
   zero, and more warmth or more gas never lowers it. The paces themselves are only tested.
@@ -64,30 +83,41 @@ fruit in the same container. The line under the stall says "eggs" too. Customers
   kind, between 4 and 12, in the cursor's slot or the next free one. A move exchanges two slots,
   flies and all, and composting removes the chosen piece. None of them touches other fruit or gas.
 - Every piece bought is in exactly one place: in stock, sold or composted.
-- The till holds the opening cash, plus sales, less purchases, and never goes below zero.
-- The books have every sale, disappointment and composted piece once, in its own week. The weeks'
-  profits add up to the change in the till, each week starts with what the last one left, and what
-  this week has left is what's on the shelves. Laying that out on the page is only tested.
+- Buying a fitting works exactly when the container has none, it fits and you have the money, and
+  selling works whenever there's one there. Neither takes time or touches fruit or gas, and a
+  refusal changes nothing in the game. The prices and the rates of upkeep are only tested.
+- A fitting works from when it's bought until it's sold, on exactly the days that its price or
+  upkeep was paid for, or on every day if it has no upkeep. Upkeep is taken only as a new morning
+  comes, in reading order, for each fitting that the till can then pay for in full.
+- A working lamp adds 6° to its container, and an ice bed takes off 10°, down to 7°. No fitting
+  changes any other temperature.
+- The till holds the opening cash, plus fruit and fittings sold, less those bought and upkeep, and
+  never goes below zero.
+- The books have every sale, disappointment, composted piece and payment for a fitting once, in its
+  own week. The weeks' profits add up to the change in the till, each week starts with what the last
+  one left, and what this week has left is what's on the shelves. The separate totals for fittings
+  and upkeep, and laying it all out on the page, are only tested.
 - The rule for flies gives some to any piece from 80 up and none to a piece under 40. In between,
   they come only from another piece, within a container or to the display, and never while no other
-  piece has flies or eggs. How many come, adding them to the fruit each hour, and drawing flies and
-  eggs, are only tested.
+  piece has flies or eggs. Such a piece gets none if it's in a container with a trap, or if every
+  piece that could give it some is. How many come, and so the rest of what a trap does, adding them
+  to the fruit each hour, and drawing flies and eggs, are only tested.
 
 ## What's only tested
-Besides what's named above: how gas is given off and spreads, the opening stock and goodwill, when
-orders are posted, the forecast and its outlooks, that other pages pause the clock, which key does
-what, that `q` asks first, and all that's drawn. The tests also play whole seasons, which a careful
-keeper usually survives and a careless one doesn't. No test or proof shows that all of a season's
-orders can be filled together.
+Besides what's named above: how gas is given off, spreads and is filtered, the opening stock and
+goodwill, when orders are posted, the forecast and its outlooks, that other pages pause the clock,
+which key does what, that `q` asks first, and all that's drawn. The tests also play whole seasons
+without fittings, which a careful keeper usually survives and a careless one doesn't. No test or
+proof shows that all of a season's orders can be filled together.
 
 The game's own indexes, number ranges and arithmetic are proved not to crash it. That leaves the
 libraries, seven `panic` calls that each check an assumption at run time, and that skipping to
 morning and adding up the weeks come to an end.
 
 ## The code
-src/stall.stet holds the stock, on top of fruit, layout, air, flies and customer. src/game.stet runs
-a season on it, and books and forecast only read that. src/app.stet is the interface's state,
-src/view.stet has its keys, and src/screen/ draws it.
+src/stall.stet holds the stock and the fittings, on top of fruit, layout, fitting, climate, air,
+flies and customer. src/game.stet runs a season on it, and books and forecast only read that.
+src/app.stet is the interface's state, src/view.stet has its keys, and src/screen/ draws it.
 
 Claims stand beside the code that they're about. Three files are only for proofs: src/trade.stet is
 a plain model of selling, src/history.stet says what can never be undone, and src/proofs/books.stet
