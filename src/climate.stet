@@ -1,5 +1,4 @@
 // The conditions in each container: the day's weather, as changed by any fitting that's working.
-import arrays
 import ./calendar { Day }
 import ./fitting { Fitting, Fittings }
 import ./fruit { Celsius }
@@ -26,11 +25,12 @@ pub fn Climate.new(weather: Weather, fittings: Fittings, today: Day) -> Climate 
     }
   }
 
-  working = arrays.map(fittings, held => {
-    if held is some(fitted) and fitted.is_on(today) { some(fitted.fitting) } else { none }
-  })
+  var climate = Climate { weather }
+  for at, held in fittings {
+    if held is some(fitted) and fitted.is_on(today) { climate.working[at] = fitted.fitting }
+  }
 
-  Climate { weather, working }
+  climate
 }
 
 pub fn Climate.fitting_at(self, slot: Slot) -> Fitting? { @working[Int(container_of(slot))] }
@@ -67,9 +67,11 @@ pub fn warmest(weather: Weather, fittings: Fittings) -> Celsius {
     }
   }
 
-  lamps =
-    arrays.map(fittings, held => if held?.fitting == :heat_lamp { held?.fitting } else { none })
-  lit = Climate { weather, working: lamps }
+  var lit = Climate { weather }
+  for at, held in fittings {
+    if held?.fitting == :heat_lamp { lit.working[at] = :heat_lamp }
+  }
+
   var highest: Celsius = layout.cooler_temperature
   for container in Container.all { highest = max(highest, lit.temperature_at(container.first)) }
   highest
