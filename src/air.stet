@@ -20,6 +20,18 @@ fn mixing(a: Slot, b: Slot) -> Int {
   }
 }
 
+// It's worked out at build time, since every key runs a forecast of several hundred hours.
+const mixing_by_slot = tabulate_mixing()
+
+fn tabulate_mixing() -> [[u8; slot_count]; slot_count] {
+  var percentages = [[u8(0); slot_count]; slot_count]
+  for a in 0..slot_count {
+    for b in 0..slot_count { percentages[a][b] = u8(mixing(a, b)) }
+  }
+
+  percentages
+}
+
 // The air an hour later, where `output` is what the fruit in each slot has given off.
 pub fn Air.after_hour(self, climate: Climate, output: fn(Slot) -> Size) -> Air {
   var unmixed = [0; slot_count]
@@ -31,7 +43,7 @@ pub fn Air.after_hour(self, climate: Climate, output: fn(Slot) -> Size) -> Air {
   for slot in 0..slot_count {
     var hundredths = unmixed[slot] * 100
     for other in 0..slot_count {
-      hundredths += (unmixed[other] - unmixed[slot]) * mixing(slot, other)
+      hundredths += (unmixed[other] - unmixed[slot]) * mixing_by_slot[slot][other]
     }
 
     next.gas[slot] = Gas.of(min(hundredths / 100, fruit.saturated))

@@ -45,13 +45,13 @@ pub fn arrivals(shelves: Shelves, slot: Slot, climate: Climate) -> Size {
   if not is_sweet(piece) { return 0 }
 
   var gained = if is_breeding_ground(piece) { hatch_rate + piece.swarm / hours_to_breed } else { 0 }
+  is_trapped = climate.has_trap_at(slot)
   for other in 0..slot_count {
-    if other == slot { continue }
+    if other == slot or is_trapped { continue }
     source = shelves[other] else continue
-    if climate.has_trap_at(slot) or climate.has_trap_at(other) { continue }
     if container_of(slot).has(other) {
       gained += source.swarm / hours_to_cross
-    } else if layout.is_on_display(slot) {
+    } else if layout.is_on_display(slot) and not climate.has_trap_at(other) {
       gained += source.swarm / hours_to_roam
     }
   }
