@@ -1,9 +1,12 @@
 # Notes
 
 ## Open questions
-- Does "every temperature shown is the real one" cover the degrees beside each coming morning, and
-  in the morning's news? They're still the day's weather in the shade, as they already were for the
-  sunny tray and the cooler. A temperature that's shown for a container or a slot counts its fitting.
+- Should `u` reach a change once an hour has passed? The ticket names the clock neither as a change
+  nor as something that `u` passes over, and for now a change is final when the clock moves on.
+  Turning the clock back would break rule 1. Playing those hours again without the change would
+  often break it too, and could alter sales already made. The cost is that a piece bought or
+  composted while the clock runs is final within about a tenth of a second. Pausing on those keys
+  would mend that, but would change a season in which `u` is never pressed.
 
 ## Rules that must always hold
 1. My fruit never gets less ripe, whatever I do with it.
@@ -23,6 +26,8 @@
     for.
 11. If I touch nothing, each piece has the ripeness that was forecast for it on every morning left
     in the week.
+12. A slip followed at once by `u` leaves the rest of the season exactly as it would have been with
+    neither. So in rules 4 to 6, a change that I took back was never made.
 
 ## Other rules
 - A season lasts four weeks, and ends early if goodwill reaches 0. It isn't saved.
@@ -77,6 +82,9 @@
 - Upkeep belongs to the day that it pays for, so Sunday's is in the new week's books. None is taken
   once the season has ended. The news names a fitting on each morning that it goes unpaid.
 - Fittings don't alter the ranks, or a seed's weather, customers or wholesale fruit.
+- `u` can take back every change since the last hour passed, however many. Starting and stopping
+  the clock within an hour loses none of them. `u` itself neither starts nor stops the clock.
+- A piece that was composted from my hand comes back to its slot, and not to my hand.
 - `q` asks first in a window of any size: `y` quits, and `n` or Esc goes back to the stall, even
   where the question doesn't fit. Resizing neither answers nor drops it. Once the season has ended,
   `q` quits at once.
