@@ -42,6 +42,9 @@ to arrive at 12. Yours will seldom do that well, so "buy" and "too slow" don't p
 time. Part of an order is still worth saving, so "poached", "too slow", "too fast" or "flies" about
 its other pieces is shown in place of "short".
 
+The degrees beside each coming morning, and in the morning's news, are the day's weather. Those
+shown for a container or a slot are its own temperature, which counts its fitting.
+
 A `*` on a piece is a fly, and `()` is eggs: no whole fly yet, but enough to spread them to ripe
 fruit in the same container, unless it has a trap. The line under the stall says "eggs" too.
 Customers ignore eggs.
