@@ -7,6 +7,7 @@ import ./history
 import ./layout { Shelves, Slot, container_of, slot_count }
 import ./news { Line }
 import ./stall { Refusal }
+import ./undo { Step }
 
 // The fittings page is for the cursor's container, and says why its last key was refused.
 pub type Page = stall | fittings(Refusal?) | books(Week) | guide | quitting
@@ -20,9 +21,12 @@ pub type App {
   pub readonly is_running: Bool = false,
   pub shows_gas: Bool = false,
   pub readonly lines: List<Line> = [],
+  // The changes since the last hour passed, oldest first.
+  steps: List<Step> = [],
 }
-  // Nothing that the player does makes a piece less ripe, brings one back or rewrites a record.
-  claim every method { history.leads_to(old @game.stall, @game.stall) }
+  // Taking a change back aside, nothing makes a piece less ripe, brings one back or rewrites a
+  // record.
+  claim every method except [take_back] { history.leads_to(old @game.stall, @game.stall) }
   // The clock never runs with a piece in hand, or once the game has ended.
   claim if @is_running { @picked is none and @game.ending is none }
   // Only the clock passes time or lets a customer in.
@@ -62,7 +66,9 @@ pub fn App.buy(edit self, kind: Kind) {
     step => container.first + (@cursor - container.first + step) % container.size,
   )
   slot = slots.first_where(slot => @game.stall.shelves[slot] is none) else @cursor
+  before = @game
   @game.buy(kind, slot) catch refusal { return @tell(news.refused(refusal, slot)) }
+  @steps.push(Step { change: :bought(kind, slot), before })
   @cursor = slot
   @tell(news.bought(kind, slot))
 }
@@ -91,7 +97,10 @@ pub fn App.pick_or_put(edit self) {
   }
 
   if @picked.take() is some(origin) {
+    if origin == @cursor { return }
+    before = @game
     @game.swap(origin, @cursor)
+    @steps.push(Step { change: :moved(origin, @cursor), before })
   } else if @game.stall.shelves[@cursor] is none {
     @tell(news.refused(:slot_empty, @cursor))
   } else {
@@ -112,7 +121,9 @@ pub fn App.compost(edit self) {
   }
 
   slot = @picked.take() else @cursor
+  before = @game
   piece = @game.compost(slot) catch refusal { return @tell(news.refused(refusal, slot)) }
+  @steps.push(Step { change: :composted(piece, slot), before })
   @tell(news.composted(piece))
 }
 
@@ -128,11 +139,13 @@ pub fn App.buy_fitting(edit self, chosen: Fitting) {
     @game == old @game
   }
 
+  before = @game
   @game.buy_fitting(chosen, container_of(@cursor)) catch refusal {
     @page = :fittings(refusal)
     return
   }
 
+  @steps.push(Step { change: :fitting_bought(chosen, @cursor), before })
   @tell(news.fitting_bought(chosen, @cursor))
   @go_back()
 }
@@ -144,13 +157,24 @@ pub fn App.sell_fitting(edit self) {
     stall.is_fitting_sold(old @game.stall, @game.stall, container_of(@cursor), @game.day)
   }
 
+  before = @game
   sold = @game.sell_fitting(container_of(@cursor)) catch refusal {
     @page = :fittings(refusal)
     return
   }
 
+  @steps.push(Step { change: :fitting_sold(sold, @cursor), before })
   @tell(news.fitting_sold(sold, @cursor))
   @go_back()
+}
+
+// Takes back the latest change, unless there's a piece in hand to put back.
+pub fn App.take_back(edit self) {
+  if @game.ending is not none { return }
+  if @picked is not none { return @put_back() }
+  step = @steps.pop() else return @tell(news.nothing_to_take_back())
+  @game = step.before
+  @tell(news.taken_back(step.change))
 }
 
 pub fn App.run_or_pause(edit self) {
@@ -172,6 +196,8 @@ pub fn App.tick(edit self) {
 
   if not @is_running { return }
 
+  // The changes so far are now final, since going back to before this hour would unripen the fruit.
+  @steps.clear()
   week = @game.week()
   events = @game.pass_hour()
   @is_running = @game.ending is none and @game.hour != 0

@@ -5,6 +5,7 @@ import ./fruit { Kind, Piece }
 import ./game { Ending, Event, Game, Visit }
 import ./layout { Container, Slot }
 import ./stall { Refusal }
+import ./undo { Change }
 
 pub type Tone = plain | notice | good | bad
 pub data Line { text: Text, tone: Tone = :plain }
@@ -29,6 +30,28 @@ pub fn fitting_bought(chosen: Fitting, slot: Slot) -> Line {
 
 pub fn fitting_sold(sold: Fitting, slot: Slot) -> Line {
   Line { text: "{sold.title} sold from {place(slot)}. +${sold.resale()}" }
+}
+
+pub fn taken_back(change: Change) -> Line {
+  what: Text = match change {
+    :bought(kind, slot) => "buying the {kind.name} for {place(slot)}. +${kind.cost}"
+    :moved(from, to) if place(from) == place(to) => "the move within {place(from)}."
+    :moved(from, to) => "the move from {place(from)} to {place(to)}."
+    :composted(piece, slot) => "composting the {piece.kind.name} from {place(slot)}."
+    :fitting_bought(chosen, slot) =>
+      "buying the {chosen.title.lower_ascii()} for {place(slot)}. +${chosen.price}"
+    :fitting_sold(sold, slot) =>
+      "selling the {sold.title.lower_ascii()} from {place(slot)}. -${sold.resale()}"
+  }
+
+  Line { text: "Took back {what}", tone: :notice }
+}
+
+pub fn nothing_to_take_back() -> Line {
+  Line {
+    text: "There's nothing to take back. A change is final once the clock moves on.",
+    tone: :bad,
+  }
 }
 
 pub fn refused(refusal: Refusal, slot: Slot) -> Line {

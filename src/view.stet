@@ -100,6 +100,7 @@ fn stall_keys(edit app: App) {
   if ui.is_pressed(:enter) { app.pick_or_put() }
   if ui.is_pressed(:escape) { app.put_back() }
   if is_typed('c') { app.compost() }
+  if is_typed('u') { app.take_back() }
   if is_typed(' ') { app.run_or_pause() }
   if is_typed('f') { app.open_fittings() }
   if is_typed('g') { app.shows_gas = not app.shows_gas }
