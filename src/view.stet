@@ -64,16 +64,18 @@ fn stall_screen(edit app: App) {
   inspector.show(app.game, ahead, app.cursor)
   panels.latest(app.lines)
   panels.market(app.game)
-  panels.keys([
+  hints: List<(Str, Str)> = [
     ("Enter", if app.picked is none { "pick up" } else { "put down" }),
     ("c", "compost"),
+    ("u", "undo"),
     ("Space", if app.is_running { "stop" } else { "run" }),
     ("f", "fittings"),
     ("g", "gas"),
     ("b", "books"),
     ("?", "help"),
     ("q", "quit"),
-  ])
+  ]
+  panels.keys(hints, gap: 1)  // At their longest, they fill all 80 columns.
   if app.is_running and ui.every("clock", hour_length) { app.tick() }
   stall_keys(edit app)
 }

@@ -359,6 +359,8 @@ test "? opens the guide, which fits the screen" {
   expect screen.contains("80 spotted")
     and screen.contains("Eggs     () means")
     and screen.contains("Fittings A container takes one")
+    and screen.contains("Slips    u takes back")
+    and screen.contains("u undo")
     and screen.contains("f fittings")
     and screen.contains("Press Enter")
     and not screen.contains("…")
@@ -505,10 +507,10 @@ test "f pauses the clock, and shows the till, what's fitted and what's on offer"
 
 test "the keys under the stall all fit, whatever is going on" {
   var player = Player(game_with([(0, 10)], []))
-  expect player.press(each("", " ", "\r"))
-    .lines()[23]
-    .trim_end()
-    .ends_with("f fittings  g gas  b books  ? help  q quit")
+  (keys, enter, space) =
+    each(("", "pick up", "run"), (" ", "pick up", "stop"), ("\r", "put down", "run"))
+  expect player.press(keys).lines()[23].trim_end()
+    == "Enter {enter} c compost u undo Space {space} f fittings g gas b books ? help q quit"
 }
 
 test "a piece stays in hand while a fitting is bought, or isn't" {

@@ -33,6 +33,8 @@ fn main() {
   wait_for(terminal, edit screen, "Sunny tray")
   terminal.add("1".bytes)
   wait_for(terminal, edit screen, "Bought a green banana")
+  terminal.add("u".bytes)
+  wait_for(terminal, edit screen, "Took back buying the banana")
   terminal.add("f2".bytes)
   wait_for(terminal, edit screen, "Heat lamp bought")
   terminal.add(" ".bytes)

@@ -19,6 +19,7 @@ const advice: List<(Text, Text)> = [
   ("Eggs", "() means no whole fly yet, but enough to spread. Customers don't mind."),
   ("Fittings", "A container takes one filter, lamp, trap or ice bed. Some cost upkeep."),
   ("Outlook", "Forecasts assume you move nothing. Poached means a passer-by gets it."),
+  ("Slips", "u takes back your changes for free, one by one, until time passes."),
 ]
 
 table character(kind: Kind) -> (Str, Str) {
@@ -35,9 +36,9 @@ pub fn show() {
     run("Ripe by Saturday", :accent),
     run("  Buy fruit green, and have it just right on the day."),
   ])
-  ui.canvas(height: :fixed(11), (edit frame) => {
-    draw_kinds(edit frame, 1)
-    draw_stages(edit frame, 7)
+  ui.canvas(height: :fixed(10), (edit frame) => {
+    draw_kinds(edit frame, 0)
+    draw_stages(edit frame, 6)
   })
 
   for (topic, text) in advice { panels.line([run(topic.pad_end(9), :accent), run(text)]) }
@@ -52,8 +53,9 @@ pub fn show() {
   panels.keys([
     ("Space", "run or pause"),
     ("n", "next morning"),
+    ("u", "undo"),
     ("f", "fittings"),
-    ("g", "gas overlay"),
+    ("g", "gas"),
     ("b", "books"),
     ("q", "quit"),
   ])

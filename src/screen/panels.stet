@@ -55,10 +55,10 @@ pub fn latest(lines: [Line]) {
 }
 
 // Each hint is a key and what it does.
-pub fn keys(hints: [(Str, Str)]) {
+pub fn keys(hints: [(Str, Str)], gap: Size = 2) {
   var runs = List<Run>()
   for (key, action) in hints {
-    if not runs.is_empty() { runs.push(run("  ")) }
+    if not runs.is_empty() { runs.push(run(" ".repeat(gap))) }
     runs.append([run(key, :accent), run(" {action}", :faint)])
   }
 
