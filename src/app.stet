@@ -21,8 +21,9 @@ pub type App {
   pub readonly is_running: Bool = false,
   pub shows_gas: Bool = false,
   pub readonly lines: List<Line> = [],
-  // The changes since the last hour passed, oldest first.
-  steps: List<Step> = [],
+  // The changes since the last hour passed, oldest first. They're frozen because term_ui copies the
+  // whole App for each key.
+  steps: List<Frozen<Step>> = [],
 }
   // Taking a change back aside, nothing makes a piece less ripe, brings one back or rewrites a
   // record.
@@ -68,7 +69,7 @@ pub fn App.buy(edit self, kind: Kind) {
   slot = slots.first_where(slot => @game.stall.shelves[slot] is none) else @cursor
   before = @game
   @game.buy(kind, slot) catch refusal { return @tell(news.refused(refusal, slot)) }
-  @steps.push(Step { change: :bought(kind, slot), before })
+  @steps.push(Frozen.of(Step { change: :bought(kind, slot), before }))
   @cursor = slot
   @tell(news.bought(kind, slot))
 }
@@ -100,7 +101,7 @@ pub fn App.pick_or_put(edit self) {
     if origin == @cursor { return }
     before = @game
     @game.swap(origin, @cursor)
-    @steps.push(Step { change: :moved(origin, @cursor), before })
+    @steps.push(Frozen.of(Step { change: :moved(origin, @cursor), before }))
   } else if @game.stall.shelves[@cursor] is none {
     @tell(news.refused(:slot_empty, @cursor))
   } else {
@@ -123,7 +124,7 @@ pub fn App.compost(edit self) {
   slot = @picked.take() else @cursor
   before = @game
   piece = @game.compost(slot) catch refusal { return @tell(news.refused(refusal, slot)) }
-  @steps.push(Step { change: :composted(piece, slot), before })
+  @steps.push(Frozen.of(Step { change: :composted(piece, slot), before }))
   @tell(news.composted(piece))
 }
 
@@ -145,7 +146,7 @@ pub fn App.buy_fitting(edit self, chosen: Fitting) {
     return
   }
 
-  @steps.push(Step { change: :fitting_bought(chosen, @cursor), before })
+  @steps.push(Frozen.of(Step { change: :fitting_bought(chosen, @cursor), before }))
   @tell(news.fitting_bought(chosen, @cursor))
   @go_back()
 }
@@ -163,7 +164,7 @@ pub fn App.sell_fitting(edit self) {
     return
   }
 
-  @steps.push(Step { change: :fitting_sold(sold, @cursor), before })
+  @steps.push(Frozen.of(Step { change: :fitting_sold(sold, @cursor), before }))
   @tell(news.fitting_sold(sold, @cursor))
   @go_back()
 }
