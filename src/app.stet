@@ -28,12 +28,27 @@ pub type App {
   // Taking a change back aside, nothing makes a piece less ripe, brings one back or rewrites a
   // record.
   claim every method except [take_back] { history.leads_to(old @game.stall, @game.stall) }
+  // A piece in hand is still in its slot, so putting it down anywhere else is a change.
+  claim if @picked is some(slot) { @game.stall.shelves[slot] is not none }
   // The clock never runs with a piece in hand, or once the game has ended.
   claim if @is_running { @picked is none and @game.ending is none }
   // Only the clock passes time or lets a customer in.
   claim every pub method except [tick, skip_to_morning] {
     (@game.day, @game.hour, @game.visits) == old (@game.day, @game.hour, @game.visits)
   }
+  // Every change is kept, with the game exactly as it was before. Nothing else adds a step.
+  claim every pub method except [take_back, tick, skip_to_morning] {
+    if @game.stall == old @game.stall {
+      identical(@game, old @game) and identical(@steps, old @steps)
+    } else {
+      @steps.last() is some(step)
+        and identical(step.before, old @game)
+        and identical(@steps[..@steps.size - 1], old @steps)
+    }
+  }
+  // Each step leads to the next, and the last to the game as it is.
+  claim every at in 1..@steps.size { @steps[at - 1].leads_to(@steps[at].before) }
+  claim if @steps.last() is some(step) { step.leads_to(@game) }
 
 // More than any terminal has room to show.
 const lines_kept = 500
@@ -171,6 +186,26 @@ pub fn App.sell_fitting(edit self) {
 
 // Takes back the latest change, unless there's a piece in hand to put back.
 pub fn App.take_back(edit self) {
+  claim if old @game.ending is none and old @picked is none and (old @steps).last() is some(step) {
+    identical(@game, step.before) and identical(@steps + [step], old @steps)
+  } else {
+    identical(@game, old @game) and identical(@steps, old @steps)
+  }
+
+  claim if old @game.ending is none { @picked is none } else { identical(self, old self) }
+  claim (@page, @cursor, @shows_gas, @is_running) == old (@page, @cursor, @shows_gas, @is_running)
+
+  // No piece is less ripe or has fewer flies: each is just as it was on a shelf or on the heap.
+  claim every slot in 0..slot_count {
+    if @game.stall.shelves[slot] is some(piece) {
+      (old @game.stall.shelves).has(piece) or (old @game.stall.compost_heap).last()?.piece == piece
+    }
+  }
+
+  // Nor does it undo a sale, win back goodwill or clear the air.
+  claim (@game.stall.sales, @game.goodwill, @game.ending, @game.stall.air)
+    == old (@game.stall.sales, @game.goodwill, @game.ending, @game.stall.air)
+
   if @game.ending is not none { return }
   if @picked is not none { return @put_back() }
   step = @steps.pop() else return @tell(news.nothing_to_take_back())
@@ -185,7 +220,7 @@ pub fn App.run_or_pause(edit self) {
 
 // Passes an hour if the clock is running. It stops each morning, before the customers are served.
 pub fn App.tick(edit self) {
-  claim if not old @is_running { self == old self }
+  claim if not old @is_running { self == old self } else { @steps.is_empty() }
   claim if old @is_running and @game.ending is none { @game.hour == (old @game.hour + 1) % 24 }
   claim if @game.day != old @game.day {
     @game.day == old @game.day + 1 and @game.hour == 0 and not @is_running
