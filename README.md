@@ -16,6 +16,7 @@ It needs 80 columns by 24 rows, and looks best in full color. A season isn't sav
 | `1` to `6` | Buy a banana, apple, peach, avocado, kiwi or lemon |
 | Enter | Pick a piece up, or put it down, swapping with what's there. Esc puts it back |
 | `c` | Compost a piece |
+| `u` | Take back your latest change, or put back the piece in your hand |
 | Space | Run the clock until tomorrow morning, or pause it. `n` skips straight there |
 | `f` | Open the cursor's container's fittings: `1` to `4` buys one, `s` sells it, Esc goes back |
 | `g` | Show the gas overlay: who gives gas off, and how much it hurries each piece |
@@ -49,6 +50,14 @@ A `*` on a piece is a fly, and `()` is eggs: no whole fly yet, but enough to spr
 fruit in the same container, unless it has a trap. The line under the stall says "eggs" too.
 Customers ignore eggs.
 
+## Taking back a slip
+At the stall, `u` takes back your latest change: a piece bought, moved or composted, or a fitting
+bought or sold. Press it again for the one before. It's free, the books and the wholesaler forget
+the change, and the news says what was taken back. There's no redo.
+
+A change is final once the clock has moved on by an hour, since fruit never gets less ripe. A
+running clock does that almost at once, so pause it before you buy or compost.
+
 ## Fittings
 | Key | Fitting | Price | Upkeep a day | Fits | In that container |
 |-|-|-|-|-|-|
@@ -66,8 +75,14 @@ says "off" until the next morning, even if money comes in. The forecast and the 
 that, though they know nothing of next week's orders or what those will pay.
 
 ## What's proved
-- Nothing that you do, and no run of hours, makes a piece less ripe, takes flies off it, brings it
-  back once it's gone, or rewrites a purchase, a sale, a composting or a payment for a fitting.
+- Nothing that you do, and no run of hours, makes a piece less ripe, takes flies off it or rewrites
+  a sale of fruit. Only taking a change back returns a piece once it's gone, or removes a purchase,
+  a composting or a payment for a fitting from the records.
+- Every change since the last hour passed can be taken back, latest first, and no earlier one can.
+  That leaves the whole game exactly as it was before the change, wholesaler and all, and leaves the
+  clock, the cursor and the overlay alone. With a piece in hand it only puts that back, and once the
+  season has ended it does nothing. What the news says, and that `u` works only at the stall, are
+  only tested.
 - In each hour of the season, each unsold piece stays in its slot and gains exactly the pace for its
   kind, its gas and its container's temperature that day, until it's rotten. That pace is above
   zero, and more warmth or more gas never lowers it. The paces themselves are only tested.
@@ -120,7 +135,8 @@ morning and adding up the weeks come to an end.
 ## The code
 src/stall.stet holds the stock and the fittings, on top of fruit, layout, fitting, climate, air,
 flies and customer. src/game.stet runs a season on it, and books and forecast only read that.
-src/app.stet is the interface's state, src/view.stet has its keys, and src/screen/ draws it.
+src/app.stet is the interface's state, with src/undo.stet's steps to take back. src/view.stet has
+its keys, and src/screen/ draws it.
 
 Claims stand beside the code that they're about. Three files are only for proofs: src/trade.stet is
 a plain model of selling, src/history.stet says what can never be undone, and src/proofs/books.stet
