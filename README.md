@@ -75,62 +75,81 @@ says "off" until the next morning, even if money comes in. The forecast and the 
 that, though they know nothing of next week's orders or what those will pay.
 
 ## What's proved
-- Nothing that you do, and no run of hours, makes a piece less ripe, takes flies off it or rewrites
-  a sale of fruit. Only taking a change back returns a piece once it's gone, or removes a purchase,
-  a composting or a payment for a fitting from the records.
-- Every change since the last hour passed can be taken back, latest first, and no earlier one can.
-  That leaves the whole game exactly as it was before the change, wholesaler and all, and leaves the
-  clock, the cursor and the overlay alone. With a piece in hand it only puts that back, and once the
-  season has ended it does nothing. What the news says, and that `u` works only at the stall, are
-  only tested.
-- In each hour of the season, each unsold piece stays in its slot and gains exactly the pace for its
-  kind, its gas and its container's temperature that day, until it's rotten. That pace is above
-  zero, and more warmth or more gas never lowers it. The paces themselves are only tested.
-- Each piece that a customer takes is acceptable and on display, and no other such piece is closer
-  to their wish, in the whole points shown. A tie goes to the first in reading order. They pay their
-  price for each piece, and leave short only if no such piece is left.
+The proofs are about the game's rules. They don't cover the keys, the screen, or the forecast and
+its outlooks.
+
+Fruit and flies:
+- Every piece bought is in exactly one place: in stock, sold or composted.
+- Nothing makes a piece less ripe, or takes flies off it.
+- Each hour, each unsold piece stays in its slot and ripens at exactly the pace for its kind, its
+  gas and its container's temperature, until it's rotten. That pace is above zero, and more warmth
+  or more gas never lowers it.
+- The rule for flies always breeds some on a piece from 80 up, and gives none to one under 40. A
+  piece in between gets them only from another, and only from its own container unless it's on
+  display. It gets none if either container has a trap, or if no other piece has flies or eggs.
+  That the game follows this rule each hour, and what a trap does for a piece from 80 up, are only
+  tested.
+
+Customers and the clock:
+- A customer takes the closest acceptable pieces on display, judged in whole points. A tie goes to
+  the first in reading order. They pay their price for each, and leave short only if none is left.
 - Each order's customer comes once, in the first hour of its day, in the order listed, for as long
-  as the game lasts. They and the scheduled passers-by make all of the sales.
-- A new season's orders pay $2 a piece more than its passers-by, who each want one piece from
-  40 to 80. What's ordered, and that three pass by each day, are only tested.
-- A morning's goodwill is added up before it's capped, and nothing else changes it. The game ends
-  exactly when goodwill reaches 0 or 28 days are up.
+  as the game lasts. Only they and the passers-by buy fruit.
+- Orders pay $2 a piece more than passers-by, who each want one piece from 40 to 80.
+- Only orders change goodwill, and a morning's changes are added up before it's capped. The game
+  ends exactly when goodwill reaches 0 or 28 days are up.
 - Only the running clock, or skipping to morning, passes time. The clock stops each morning before
   that day's first hour, and never runs with a piece in hand or after the game has ended.
+
+Your changes:
 - Buying works whenever you have the money and the cursor's container has room. It puts the chosen
-  kind, between 4 and 12, in the cursor's slot or the next free one. A move exchanges two slots,
-  flies and all, and composting removes the chosen piece. None of them touches other fruit or gas.
-- Every piece bought is in exactly one place: in stock, sold or composted.
-- Buying a fitting works exactly when the container has none, it fits and you have the money, and
-  selling works whenever there's one there. Neither takes time or touches fruit or gas, and a
-  refusal changes nothing in the game. The prices and the rates of upkeep are only tested.
-- A fitting works from when it's bought until it's sold, on exactly the days that its price or
-  upkeep was paid for, or on every day if it has no upkeep. Upkeep is taken only as a new morning
-  comes, in reading order, for each fitting that the till can then pay for in full.
-- A working lamp adds 6° to its container, and an ice bed takes off 10°, down to 7°. No fitting
-  changes any other temperature.
-- The till holds the opening cash, plus fruit and fittings sold, less those bought and upkeep, and
+  kind, at a ripeness from 4 to 12, in the cursor's slot or the next free one.
+- A move exchanges two slots, flies and all, and composting removes the chosen piece. Buying, moving
+  and composting touch no other fruit, and no gas.
+- Every change since the last hour passed can be taken back, latest first, and no earlier one can.
+  The game is then exactly as it was before the change, wholesaler and all. The clock, the cursor
+  and the overlay are left alone.
+- With a piece in hand, taking back only puts that piece back. Once the season has ended, it does
+  nothing.
+- Nothing else brings back a piece that's gone, or alters a past record. Nothing at all undoes a
+  sale of fruit.
+
+Fittings:
+- You can buy a fitting exactly when the container has none, it fits and you have the money. You can
+  sell any that you own. Neither takes time or touches fruit or gas, and a refusal changes nothing.
+- While you own a fitting, it's on for exactly the days that its price or upkeep has paid for, or
+  for every day if it has no upkeep.
+- Upkeep is taken only as a new morning comes, in reading order, for each fitting that the till can
+  then pay for in full.
+- A lamp that's on adds 6° to its container, and an ice bed that's on takes off 10°, down to 7°. No
+  fitting changes any other temperature.
+
+The till and the books:
+- The till holds the opening cash, plus fruit and fittings sold, less those bought and upkeep. It
   never goes below zero.
-- The books have every sale, disappointment, composted piece and payment for a fitting once, in its
-  own week. The weeks' profits add up to the change in the till, each week starts with what the last
-  one left, and what this week has left is what's on the shelves. The separate totals for fittings
-  and upkeep, and laying it all out on the page, are only tested.
-- The rule for flies gives some to any piece from 80 up and none to a piece under 40. In between,
-  they come only from another piece, within a container or to the display, and never while no other
-  piece has flies or eggs. Such a piece gets none if it's in a container with a trap, or if every
-  piece that could give it some is. How many come, and so the rest of what a trap does, adding them
-  to the fruit each hour, and drawing flies and eggs, are only tested.
+- The books count every sale, disappointment, composted piece and payment for a fitting once, in its
+  own week. The weeks' profits add up to the change in the till.
+- In the books, each week starts with the stock that the last one left, and what this week has left
+  is what's on the shelves.
+
+Crashes:
+- No index, number range or arithmetic in the game's own code can crash it. Seven other assumptions
+  are checked as it runs, each by a `panic` call. The proof doesn't cover the libraries, or rule out
+  a hang.
 
 ## What's only tested
-Besides what's named above: how gas is given off, spreads and is filtered, the opening stock and
-goodwill, when orders are posted, the forecast and its outlooks, that other pages pause the clock,
-which key does what, that `q` asks first, and all that's drawn. The tests also play whole seasons
-without fittings, which a careful keeper usually survives and a careless one doesn't. No test or
-proof shows that all of a season's orders can be filled together.
+- The keys: which does what, that `u` works only at the stall, that other pages pause the clock,
+  that `q` asks first, and that you can't play on once the season has ended.
+- All that's drawn, including the news, the flies and eggs, and the pages of the books, with their
+  separate totals for fittings and upkeep.
+- The forecast and its outlooks.
+- How gas is given off and spreads, and what a filter does.
+- The figures: each kind's pace, how many flies come, the prices of fruit and fittings, the rates of
+  upkeep, and the opening stock and goodwill.
+- What's ordered, when orders are posted, and that three people pass by each day.
 
-The game's own indexes, number ranges and arithmetic are proved not to crash it. That leaves the
-libraries, seven `panic` calls that each check an assumption at run time, and that skipping to
-morning and adding up the weeks come to an end.
+The tests also play whole seasons without fittings, which a careful keeper usually survives and a
+careless one doesn't. No test or proof shows that all of a season's orders can be filled together.
 
 ## The code
 src/stall.stet holds the stock and the fittings, on top of fruit, layout, fitting, climate, air,
