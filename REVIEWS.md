@@ -55,3 +55,48 @@ is 61. Saturday has an order for a banana at 40-60.
   gives this limit, as an earlier ticket asked.
 - **Ctrl-C ends an unfinished season without asking,** and it isn't saved. That's usual in a
   terminal, but `c` is the key for composting, and only `q` asks first.
+
+## 2027-01-08, a second review, at 4faf52c
+I found one more bug, a rare one in the outlooks. The code hasn't changed, so the two above stand.
+
+### What I tried
+- 40 whole seasons in the built game, with fittings bought and sold. All reached week 3, and eight
+  were won. Each morning I compared the fruit, temperatures, gas overlay, flies, goodwill and till
+  with a model, and each week the books' figures and their number of entries. All agreed. The model
+  took its formulas from the code, so this checks the keys and the screen, and not the balance.
+- The terminal: bad arguments, no terminal, pipes, Ctrl-Z and `fg`, SIGTERM, a closed window and
+  `NO_COLOR`. Also a held key and a resize while the clock runs, and scrolling and changing weeks in
+  the books after the end.
+- Orders that compete for the same pieces, in random first weeks on several hundred seeds, and then
+  in a search of Saturdays whose peach orders overlap. I asked whether obeying "hidden" fills an
+  order, and whether a move could fill one that's "short". I didn't check later weeks' outlooks.
+
+### Bugs
+Each case below begins at the stall of a new season. Spaces between keys are only for reading.
+
+**3. An order says "hidden" and then "put out!", but putting the piece out can't fill it.** On seed
+8976, type `hhhc n j1 nnn llll3 n`, Enter, `hhh`, Enter, `hhh3`. It's Friday at 8:00. On Saturday,
+Sven wants a peach at 25-45, and then Mabel wants one at 42-62. The peach in the blue bowl will be
+25, and the one in the small bag will be 42.
+
+- Right answer: a warning that Mabel's order needs more than putting out, such as "buy 1". Once the
+  42 is on display, Sven takes it as his closest match, and the 25 doesn't suit Mabel. README.md says
+  that all that "hidden" needs is to put the piece on display that morning, and NOTES.md that an
+  order doesn't count on another order's piece. There's still time on Friday: type `3 n ll`, Enter,
+  `h`, Enter, `n`, and both are filled. That leaves $49 and 7 goodwill.
+- What it did: "on track" and "hidden". After `n`, they say "on track" and "put out!". Put it out
+  with `lll`, Enter, `h`, Enter, and only then does Mabel's say "1 short". After `n`, she has left
+  with nothing. That leaves $45 and 4 goodwill.
+
+It also happens with the two ranges in the other order: on seed 737, type
+`hhhc n hh1 nn ll3 n lll3 n`, Enter, `jhh`, Enter. Random play didn't turn it up, only the search.
+
+### For the owner to decide
+- **"Short" can give up on an order that a move and a $1 lemon would fill.** On seed 866, type
+  `hhhc hh1 n jllll6 nnn`. Saturday's lemon at 22-42 says "hidden", and the one at 45-65 says
+  "1 short". Obeying that leaves $52 and 1 goodwill. Enter, `kl`, Enter, `6` puts both on track, and
+  leaves $56 and 4. Unlike in bug 1, the lemon does suit the first order as it lies, so this follows
+  NOTES.md. But README.md tells the player that it's "too late to buy or ripen that many".
+- **One `n` too many at the quit question plays a whole day.** On seed 7, after `jj3 nn`, Tuesday's
+  peach says "put out!". Type `qnn`: the first `n` keeps playing, and the second skips to Wednesday.
+  The order and 2 goodwill are lost, and `u` can't take that back.
