@@ -193,6 +193,37 @@ test "an order that will be short still gets advice on the part that can be save
   expect player.press("c").contains("Fri 2 banana  40-60 2 short")
 }
 
+// The rows of the list of orders that are for one kind, with single spaces.
+fn orders_for(kind: Kind, screen: Str) -> List<Text> {
+  screen.lines()[2..8]
+    .map(line => line.char_list()[shelves.width..].map(char => "{char}").join(""))
+    .filter(row => row.contains(kind.name))
+    .map(row => row.words().list().join(" "))
+}
+
+test "a bagged piece is kept for the order that it suits, and obeying the outlooks fills both" {
+  var player = Player(Game(253))
+  expect orders_for(:lemon, player.press("jj6klll33nnnnkhhhh"))
+    == ["Sat 2 lemon 22-42 buy 2", "Sat 1 lemon 45-65 hidden"]
+  expect orders_for(:lemon, player.press("6"))
+    == ["Sat 2 lemon 22-42 buy 1", "Sat 1 lemon 45-65 hidden"]
+  expect orders_for(:lemon, player.press("6"))
+    == ["Sat 2 lemon 22-42 on track", "Sat 1 lemon 45-65 hidden"]
+  _ = player.press("nnkh\rk\rn")
+  expect player.sold_to_orders(:lemon) == [2, 1]
+  expect player.cash() == 51 and player.app.game.goodwill == 4
+}
+
+fn Player.sold_to_orders(self, kind: Kind) -> List<u8> {
+  @app.game.visits.filter(visit => visit.order.customer.wish.kind == kind).map(visit => visit.sold)
+}
+
+test "it's kept from an earlier day's order too" {
+  var player = Player(Game(each(85, 252, 263)))
+  expect orders_for(:lemon, player.press("jj6nnnn"))
+    == ["Fri 2 lemon 22-42 buy 2", "Sat 1 lemon 45-65 hidden"]
+}
+
 test "time never passes with a piece in hand" {
   var player = Player(game_with([(0, 50)], []))
   _ = player.press(" \r")
