@@ -477,3 +477,64 @@ test "among several orders, a poached piece that suits one is never passed over"
       or suited.all(((_, seen)) => seen is :on_track | :covered)
   }
 }
+
+// Three orders on two days compete for a few lemons. Each is aimed at about where one of them will
+// get to, and none gets ripe enough for flies. It's seen from a morning when all three are open.
+fn contest(seed: Int) -> Game {
+  var rng = random.new(seed)
+  lemons =
+    List.filled_by(rng.between(1, 6), _ => (Slot(rng.between(8, 21)), Points(rng.between(18, 42))))
+  first_day = rng.between(1, 5)
+  orders = List.filled_by(3, _ => {
+    day = first_day + rng.below(3) / 2
+    aim = lemons[rng.below(lemons.size)].1 + 6 * day + rng.between(-14, 14)
+    Wanted { day, count: u8(1 + rng.below(3) / 2), target: aim.clamp(30, 82) }
+  })
+
+  passing_days = List.filled_by(rng.below(2), _ => Weekday(rng.between(1, 5)))
+  var played = lemon_week(lemons, orders, passing_days)
+  _ = pass_hours(edit played, max(first_day - rng.below(3), 0) * 24)
+  played
+}
+
+fn morning_of(take played: Game, day: Day) -> Game {
+  while played.day < day { _ = played.pass_hour() }
+  played
+}
+
+// How many pieces the order in this position really gets, if nothing more is moved.
+fn sold_to(played: Game, turn: Size) -> Int {
+  var opened = morning_of(played, played.season.orders[turn].day)
+  _ = opened.pass_hour()
+  opened.visits[turn].sold
+}
+
+// The slots in the bags and the cooler whose pieces will suit an order on its day.
+fn hidden_matches(played: Game, order: Order) -> List<Int> {
+  shelves = morning_of(played, order.day).stall.shelves
+  List
+    .filled_by(10, at => 14 + at)
+    .filter(slot => shelves[slot] is some(piece) and order.customer.wish.accepts(piece))
+}
+
+test "a hidden piece goes to the first order that it suits and that needs it" {
+  played = contest(each(0..300))
+  orders = played.season.orders
+  for turn, (order, seen) in Forecast(played).outlooks {
+    missing = order.customer.count - sold_to(played, turn)
+    if missing == 0 { continue }
+
+    // An earlier order can have only those that suit it, and no more than it's missing. But if it's
+    // on the same day, its customer may like them better than the pieces already on display.
+    matches = hidden_matches(played, order)
+    var left = matches.size
+    for earlier, rival in orders[..turn] {
+      wanted = rival.customer.count
+        - if rival.day == order.day { 0 } else { sold_to(played, earlier) }
+      left -= min(wanted, hidden_matches(played, rival).count(slot => matches.has(slot)))
+    }
+
+    if left >= missing { expect seen == :covered }
+    if seen is :to_buy(lacking) | :short(lacking) { expect lacking <= missing - left }
+  }
+}
