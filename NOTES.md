@@ -28,6 +28,7 @@
     in the week.
 12. A slip followed at once by `u` leaves the rest of the season exactly as it would have been with
     neither. So in rules 4 to 6, a change that I took back was never made.
+13. No order is told to do without a piece that suits it for the sake of one that it doesn't suit.
 
 ## Other rules
 - A season lasts four weeks, and ends early if goodwill reaches 0. It isn't saved.
@@ -55,8 +56,9 @@
 - If a passer-by will buy a piece that would suit an order on its day, and no spare will do, the
   order's outlook is "poached", even when unsuitable fruit of that kind is in stock. Only "buy"
   comes first. The piece is judged as if no passer-by came, but earlier orders took the same pieces,
-  and fittings were off on the same days, as they really will. If it would suit two orders, the
-  first that needs it gets the warning.
+  and fittings were off on the same days, as they really will.
+- An order that needs a piece, and that it will suit as it lies, comes before any order that it
+  won't suit, whichever is listed first. If it will suit two, the first that needs it counts on it.
 - A piece is too late for an order if it would still be below the range when the customer comes,
   after every remaining hour in my warmest container, in 99 ppm of gas. That takes every lamp that
   I own as on and every ice bed as off, and ignores filters.

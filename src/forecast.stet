@@ -37,12 +37,8 @@ type Rehearsal { shop: Stall, quiet: Stall, promised: Set<Size> = Set() }
 // bought, as they would be by now.
 data Outcome { order: Order, missing: Size, unsold: List<Piece>, poached: List<Piece> }
 
-// `turn` is the position of the order that counts on a piece, and `suits` says whether its customer
-// would accept the piece as things stand.
-data Hold { turn: Size, suits: Bool }
-
-// `holds` is by the piece's id, so that two orders never count on the same one.
-type Adviser { played: read Game, promised: Set<Size>, holds: Map<Size, Hold> = Map() }
+// `spoken_for` has the ids of the pieces that an order buys or counts on, so that no other does.
+type Adviser { played: read Game, spoken_for: Set<Size> }
 
 pub fn Forecast.new(played: Game) -> Forecast {
   var forecast = Forecast {}, outcomes = List<Outcome>()
@@ -61,12 +57,12 @@ pub fn Forecast.new(played: Game) -> Forecast {
   }
 
   // Advice has to wait until now, since a piece that's spare one day may be sold on a later one.
-  var adviser = Adviser { played, promised: rehearsal.promised }
-  for turn, outcome in outcomes { _ = adviser.count_on(turn, outcome) }
+  var adviser = Adviser { played, spoken_for: rehearsal.promised }
 
-  // Each order chooses again here, in case a later one has taken a piece from it.
+  // Every order gets the pieces that suit it before any order counts on one that doesn't.
+  matches = outcomes.map(outcome => adviser.count_on_matches(outcome))
   for turn, outcome in outcomes {
-    forecast.outlooks.push((outcome.order, adviser.outlook(turn, outcome)))
+    forecast.outlooks.push((outcome.order, adviser.outlook(outcome, matches[turn])))
   }
 
   forecast
@@ -106,15 +102,17 @@ fn find(shelves: Shelves, id: Size) -> Piece? {
   shelves.filter_map(held => held).first_where(piece => piece.id == id)
 }
 
-fn Adviser.outlook(edit self, turn: Size, outcome: Outcome) -> Outlook {
+// `matches` are the pieces that the order already counts on, which suit it as they lie.
+fn Adviser.outlook(edit self, outcome: Outcome, matches: List<Piece>) -> Outlook {
   if outcome.missing == 0 { return :on_track }
-
-  wish = outcome.order.customer.wish
-  nearest = @count_on(turn, outcome)
   if outcome.order.day == @played.day {
-    return if nearest.is_empty() { :short(outcome.missing) } else { :covered }
+    return if matches.is_empty() { :short(outcome.missing) } else { :covered }
   }
 
+  wish = outcome.order.customer.wish
+  amiss = @spare(outcome)
+    .filter(piece => not wish.accepts(piece) and @could_yet_suit(piece.id, outcome.order))
+  nearest = @count_on(matches + amiss, outcome)
   lacking = outcome.missing - nearest.size
   ripest_new = Piece(0, wish.kind, game.least_green)
   if lacking > 0 and not @is_too_late(ripest_new, outcome.order) { return :to_buy(lacking) }
@@ -128,36 +126,33 @@ fn Adviser.outlook(edit self, turn: Size, outcome: Outcome) -> Outlook {
   if lacking > 0 { :short(lacking) } else { :covered }
 }
 
-// Sets aside the pieces that come nearest to making up what's missing, and returns them.
-fn Adviser.count_on(edit self, turn: Size, outcome: Outcome) -> List<Piece> {
+fn Adviser.count_on_matches(edit self, outcome: Outcome) -> List<Piece> {
   wish = outcome.order.customer.wish
-  var spare = outcome.unsold + outcome.poached
-  spare.retain(
-    piece => @is_available(piece, turn, outcome) and @could_yet_suit(piece.id, outcome.order)
-  )
-  spare.sort_by(
-    piece => (not wish.accepts(piece), outcome.poached.has(piece), wish.distance(piece))
-  )
-  spare.truncate(outcome.missing)
-  for piece in spare { @holds[piece.id] = Hold { turn, suits: wish.accepts(piece) } }
-  spare
+  @count_on(@spare(outcome).filter(piece => wish.accepts(piece)), outcome)
 }
 
-// An order that loses a suitable piece to a passer-by has to be warned, so it takes that piece from
-// one that it doesn't suit.
-fn Adviser.is_available(self, piece: Piece, turn: Size, outcome: Outcome) -> Bool {
-  hold = @holds.get(piece.id) else return not @promised.has(piece.id)
-  hold.turn == turn
-    or not hold.suits and outcome.poached.has(piece) and outcome.order.customer.wish.accepts(piece)
+// The pieces that no order has yet, nearest first, and with the poached ones last.
+fn Adviser.spare(self, outcome: Outcome) -> List<Piece> {
+  wish = outcome.order.customer.wish
+  var pieces = outcome.unsold + outcome.poached
+  pieces.retain(piece => not @spoken_for.has(piece.id))
+  pieces.sort_by(piece => (outcome.poached.has(piece), wish.distance(piece)))
+  pieces
+}
+
+// Sets aside the first of these pieces, as many as are missing, and returns them.
+fn Adviser.count_on(edit self, take pieces: List<Piece>, outcome: Outcome) -> List<Piece> {
+  pieces.truncate(outcome.missing)
+  for piece in pieces { @spoken_for.add(piece.id) }
+  pieces
 }
 
 // Flies never leave, and a piece ripens even alone in the cooler, so no rearranging can save one
-// that would be too ripe there. On the day, it has to suit as it is.
+// that would be too ripe there.
 fn Adviser.could_yet_suit(self, id: Size, order: Order) -> Bool {
   wish = order.customer.wish
   var piece =
     find(@played.stall.shelves, id) else panic("the rehearsal has a piece that isn't in stock")
-  if order.day == @played.day { return wish.accepts(piece) }
   if piece.kind != wish.kind or piece.is_flyblown() or @is_too_late(piece, order) { return false }
 
   hours = (order.day - @played.day) * calendar.hours_per_day - @played.hour
