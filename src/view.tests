@@ -730,7 +730,7 @@ test "once the season has ended, u does nothing" {
 
 test "a change is final once an hour has passed, so u never makes fruit less ripe" {
   var player = Player(Game(7))
-  _ = player.press(each("3", "jc", "j\rk\r", "jf2", "jf4fs") + each(" ", "n"))
+  _ = player.press(each("3", "jc", "llllllc", "j\rk\r", "jf2", "jf4fs") + each(" ", "n"))
   _ = player.wait(1)
   before = player.app.game.stall
   expect player.press("u").contains("There's nothing to take back.")
@@ -741,4 +741,38 @@ test "u works until the hour has passed, and leaves the clock running" {
   var player = Player(Game(7))
   _ = player.press(each("3 u", " 3u", "3   u"))
   expect player.wait(2).contains("Sunday 10:00") and player.cash() == 27
+}
+
+test "composting pauses the clock, so u can reach it, and it stays paused until it's started" {
+  var player = Player(Game(7))
+  _ = player.press("llllll c")
+  var screen = player.wait(9)
+  expect screen.contains("Sunday 8:00") and screen.contains("Space run")
+  expect player.kind_at(6) is none
+  _ = player.press("u")
+  screen = player.wait(9)
+  expect screen.contains("Sunday 8:00") and screen.contains("Space run")
+  expect player.kind_at(6) == :avocado
+  _ = player.press(each(" ", "n"))
+  expect player.wait(24).contains("Monday 8:00")
+}
+
+test "buying pauses the clock too" {
+  var player = Player(Game(7))
+  _ = player.press(" 3")
+  expect player.wait(9).contains("Sunday 8:00") and player.cash() == 24
+  _ = player.press("u")
+  expect player.wait(9).contains("Sunday 8:00")
+  expect player.kind_at(0) is none and player.cash() == 27
+}
+
+test "a refused purchase, or c on an empty slot, leaves the clock running" {
+  (keys, reason) = each(
+    (" c", "There's no fruit there."),
+    ("llll 3", "There's no room in the shady tray."),
+    ("f4 4", "You can't afford that."),
+  )
+  var player = Player(Game(7))
+  expect player.press(keys).contains(reason)
+  expect player.wait(24).contains("Monday 8:00")
 }
