@@ -36,6 +36,12 @@ pub type App {
   claim every pub method except [tick, skip_to_morning] {
     (@game.day, @game.hour, @game.visits) == old (@game.day, @game.hour, @game.visits)
   }
+  // A change leaves the clock stopped, so that there's time to take it back, and only the player
+  // starts it again.
+  claim every pub method except [take_back, tick, skip_to_morning] {
+    if @game.stall != old @game.stall { not @is_running }
+  }
+  claim every method except [run_or_pause] { if @is_running { old @is_running } }
   // Every change is kept, with the game exactly as it was before. Nothing else adds a step.
   claim every pub method except [take_back, tick, skip_to_morning] {
     if @game.stall == old @game.stall {
