@@ -1,12 +1,7 @@
 # Notes
 
 ## Open questions
-- Should `u` reach a change once an hour has passed? The ticket names the clock neither as a change
-  nor as something that `u` passes over, and for now a change is final when the clock moves on.
-  Turning the clock back would break rule 1. Playing those hours again without the change would
-  often break it too, and could alter sales already made. The cost is that a piece bought or
-  composted while the clock runs is final within about a tenth of a second. Pausing on those keys
-  would mend that, but would change a season in which `u` is never pressed.
+None.
 
 ## Rules that must always hold
 1. My fruit never gets less ripe, whatever I do with it.
@@ -29,6 +24,7 @@
 12. A slip followed at once by `u` leaves the rest of the season exactly as it would have been with
     neither. So in rules 4 to 6, a change that I took back was never made.
 13. No order is told to do without a piece that suits it for the sake of one that it doesn't suit.
+14. After any change of mine, no hour passes until I start the clock.
 
 ## Other rules
 - A season lasts four weeks, and ends early if goodwill reaches 0. It isn't saved.

@@ -55,8 +55,9 @@ At the stall, `u` takes back your latest change: a piece bought, moved or compos
 bought or sold. Press it again for the one before. It's free, the books and the wholesaler forget
 the change, and the news says what was taken back. There's no redo.
 
-A change is final once the clock has moved on by an hour, since fruit never gets less ripe. A
-running clock does that almost at once, so pause it before you buy or compost.
+A change is final once the clock has moved on by an hour, since fruit never gets less ripe. So every
+change leaves the clock paused, even after `u`, until you press Space or `n`. A refused purchase, or
+`c` on an empty slot, doesn't pause it.
 
 ## Fittings
 | Key | Fitting | Price | Upkeep a day | Fits | In that container |
@@ -106,6 +107,8 @@ Your changes:
   kind, at a ripeness from 4 to 12, in the cursor's slot or the next free one.
 - A move exchanges two slots, flies and all, and composting removes the chosen piece. Buying, moving
   and composting touch no other fruit, and no gas.
+- Buying, moving or composting a piece, or buying or selling a fitting, leaves the clock stopped
+  until you start it. A refused purchase of fruit, or composting an empty slot, leaves it as it was.
 - Every change since the last hour passed can be taken back, latest first, and no earlier one can.
   The game is then exactly as it was before the change, wholesaler and all. The clock, the cursor
   and the overlay are left alone.

@@ -41,7 +41,9 @@ pub type App {
   claim every pub method except [take_back, tick, skip_to_morning] {
     if @game.stall != old @game.stall { not @is_running }
   }
-  claim every method except [run_or_pause] { if @is_running { old @is_running } }
+  claim every method except [run_or_pause] {
+    if @is_running { old @is_running }
+  }
   // Every change is kept, with the game exactly as it was before. Nothing else adds a step.
   claim every pub method except [take_back, tick, skip_to_morning] {
     if @game.stall == old @game.stall {
@@ -79,7 +81,7 @@ pub fn App.buy(edit self, kind: Kind) {
     is_next_free(old @game.stall.shelves, old @cursor, @cursor)
       and stall.is_purchase(old @game.stall, @game.stall, kind, @cursor, @game.day)
   } else {
-    @game == old @game
+    @game == old @game and @is_running == old @is_running
   }
 
   container = container_of(@cursor)
@@ -91,6 +93,7 @@ pub fn App.buy(edit self, kind: Kind) {
   before = @game
   @game.buy(kind, slot) catch refusal { return @tell(news.refused(refusal, slot)) }
   @steps.push(Frozen.of(Step { change: :bought(kind, slot), before }))
+  @is_running = false
   @cursor = slot
   @tell(news.bought(kind, slot))
 }
@@ -137,7 +140,7 @@ pub fn App.put_back(edit self) { @picked = none }
 pub fn App.compost(edit self) {
   spec chosen = old @picked else old @cursor
   claim if (old @game.stall.shelves)[chosen] is none {
-    @game == old @game
+    @game == old @game and @is_running == old @is_running
   } else {
     stall.is_composting(old @game.stall, @game.stall, chosen, @game.day)
   }
@@ -146,6 +149,7 @@ pub fn App.compost(edit self) {
   before = @game
   piece = @game.compost(slot) catch refusal { return @tell(news.refused(refusal, slot)) }
   @steps.push(Frozen.of(Step { change: :composted(piece, slot), before }))
+  @is_running = false
   @tell(news.composted(piece))
 }
 
@@ -168,6 +172,7 @@ pub fn App.buy_fitting(edit self, chosen: Fitting) {
   }
 
   @steps.push(Frozen.of(Step { change: :fitting_bought(chosen, @cursor), before }))
+  @is_running = false
   @tell(news.fitting_bought(chosen, @cursor))
   @go_back()
 }
@@ -186,6 +191,7 @@ pub fn App.sell_fitting(edit self) {
   }
 
   @steps.push(Frozen.of(Step { change: :fitting_sold(sold, @cursor), before }))
+  @is_running = false
   @tell(news.fitting_sold(sold, @cursor))
   @go_back()
 }

@@ -739,7 +739,7 @@ test "a change is final once an hour has passed, so u never makes fruit less rip
 
 test "u works until the hour has passed, and leaves the clock running" {
   var player = Player(Game(7))
-  _ = player.press(each("3 u", " 3u", "3   u"))
+  _ = player.press(each("3 u", " 3 u", "3   u"))
   expect player.wait(2).contains("Sunday 10:00") and player.cash() == 27
 }
 
