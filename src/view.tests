@@ -224,6 +224,33 @@ test "it's kept from an earlier day's order too" {
     == ["Fri 2 lemon 22-42 buy 2", "Sat 1 lemon 45-65 hidden"]
 }
 
+// On seed 8976, these keys leave a peach on display that will be 25 on Saturday, and a bagged one
+// that will be 42.
+const bag_a_peach = "hhhcnj1nnnllll3n\rhhh\rhhh3"
+
+test "a piece isn't called hidden if an earlier customer would take it once it's out" {
+  (seed, keys, first, second) = each(
+    (8976, bag_a_peach, "25-45", "42-62"),
+    (737, "hhhcnhh1nnll3nlll3n\rjhh\r", "42-62", "25-45"),
+  )
+  var player = Player(Game(seed))
+  expect orders_for(:peach, player.press(keys))
+    == ["Sat 1 peach {first} on track", "Sat 1 peach {second} buy 1"]
+  expect orders_for(:peach, player.press("n"))
+    == ["Sat 1 peach {first} on track", "Sat 1 peach {second} 1 short"]
+}
+
+test "a piece is hidden if a tie would leave it for the later customer" {
+  var player = Player(Game(8976))
+  expect orders_for(:peach, player.press(bag_a_peach + "3"))
+    == ["Sat 1 peach 25-45 on track", "Sat 1 peach 42-62 hidden"]
+  expect orders_for(:peach, player.press("n"))
+    == ["Sat 1 peach 25-45 on track", "Sat 1 peach 42-62 put out!"]
+  _ = player.press("ll\rh\rn")
+  expect player.sold_to_orders(:peach) == [1, 1]
+  expect player.cash() == 49 and player.app.game.goodwill == 7
+}
+
 test "time never passes with a piece in hand" {
   var player = Player(game_with([(0, 50)], []))
   _ = player.press(" \r")
