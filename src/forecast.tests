@@ -538,3 +538,33 @@ test "a hidden piece goes to the first order that it suits and that needs it" {
     if seen is :to_buy(lacking) | :short(lacking) { expect lacking <= missing - left }
   }
 }
+
+// Moves every piece to the first slots, which are on display, and keeps them in reading order.
+fn all_put_out(take played: Game) -> Game {
+  for slot in 0..layout.slot_count {
+    if played.stall.shelves[..slot].find(none) is some(free) { played.swap(free, slot) }
+  }
+
+  played
+}
+
+test "putting fruit out fills a hidden order, and brings more to one that says to" {
+  played = contest(each(0..1000))
+  var is_first_in_need = true
+  for turn, (order, seen) in Forecast(played).outlooks {
+    sold = sold_to(played, turn)
+    missing = order.customer.count - sold
+    if missing == 0 { continue }
+
+    gain = sold_to(all_put_out(morning_of(played, order.day)), turn) - sold
+    enough = if order.day == played.day { 1 } else { missing }
+    if seen == :covered { expect gain >= enough }
+
+    // No other order counts on a piece before this one, so it's told whenever its own would do.
+    if is_first_in_need {
+      expect (seen == :covered) == (min(gain, hidden_matches(played, order).size) >= enough)
+    }
+
+    is_first_in_need = false
+  }
+}
