@@ -25,6 +25,8 @@ None.
     neither. So in rules 4 to 6, a change that I took back was never made.
 13. No order is told to do without a piece that suits it for the sake of one that it doesn't suit.
 14. After any change of mine, no hour passes until I start the clock.
+15. Putting fruit out that morning can always fill a "hidden" order, and bring a "put out!" order
+    more.
 
 ## Other rules
 - A season lasts four weeks, and ends early if goodwill reaches 0. It isn't saved.
@@ -65,8 +67,13 @@ None.
   pieces that it does count on. "Hidden" doesn't.
 - "Flies" applies to a piece that will be in range but ruined on the order's day, even if it has no
   flies yet.
-- On an order's own morning, its outlook is "put out!" if it's short and a hidden piece suits it,
-  even when that won't fill it.
+- "Hidden" and "put out!" are judged as if the bags and the cooler were on display on the order's
+  morning, and on no earlier one, with every piece in its own slot and the customers choosing in
+  turn. "Hidden" is shown only if the order would then be filled.
+- An order counts on no more of the hidden pieces that suit it than it would then gain, and first on
+  those that would be left for it. A piece that an earlier day's order counts on is no gain.
+- On an order's own morning, its outlook is "put out!" if it counts on a hidden piece, even when
+  that won't fill it.
 - Goodwill starts at 7 of 10. A filled order adds 1, a short one costs 1, and an empty one costs 2.
   A morning's changes are added up first, and the stall shuts at 0.
 - The till starts at $40, from which five opening pieces have been bought. New fruit arrives

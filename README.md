@@ -43,6 +43,11 @@ to arrive at 12. Yours will seldom do that well, so "buy" and "too slow" don't p
 time. Part of an order is still worth saving, so "poached", "too slow", "too fast" or "flies" about
 its other pieces is shown in place of "short".
 
+"Hidden" and "put out!" are judged as if the bags and the cooler were on display that morning, with
+every piece in its own slot, and the customers chose in turn. A "hidden" order would then be filled,
+and a "put out!" order would get more than it will as things stand. An earlier customer may take
+what you put out, so you may have to put out more pieces than the order needs.
+
 The degrees beside each coming morning, and in the morning's news, are the day's weather. Those
 shown for a container or a slot are its own temperature, which counts its fitting.
 

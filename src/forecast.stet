@@ -29,16 +29,25 @@ pub data Morning { day: Day, shelves: Shelves }
 
 pub data Forecast { mornings: List<Morning> = [], outlooks: List<(Order, Outlook)> = [] }
 
-// `promised` has the ids of the pieces that have gone to orders. `quiet` is the same stall, but
-// still has the pieces that passers-by have bought.
-type Rehearsal { shop: Stall, quiet: Stall, promised: Set<Size> = Set() }
+// `promised` has the day on which each piece has gone to an order, by its id. `quiet` is the same
+// stall, but still has the pieces that passers-by have bought.
+type Rehearsal { shop: Stall, quiet: Stall, promised: Map<Size, Day> = Map() }
 
-// How things stand as an order's customer leaves. `poached` are the pieces that passers-by have
-// bought, as they would be by now.
-data Outcome { order: Order, missing: Size, unsold: List<Piece>, poached: List<Piece> }
+// How things stand as an order's customer leaves.
+data Outcome {
+  order: Order,
+  missing: Size,
+  unsold: List<Piece>,
+  // The pieces that passers-by have bought, as they would be by now.
+  poached: List<Piece>,
+  // What else the customer could have taken, had the bags and the cooler been on display for all of
+  // that morning's customers.
+  within_reach: List<Piece>,
+}
 
-// `spoken_for` has the ids of the pieces that an order buys or counts on, so that no other does.
-type Adviser { played: read Game, spoken_for: Set<Size> }
+// `spoken_for` has the day of the order that buys or counts on each piece, by the piece's id, so
+// that no other order counts on it.
+type Adviser { played: read Game, spoken_for: Map<Size, Day> }
 
 pub fn Forecast.new(played: Game) -> Forecast {
   var forecast = Forecast {}, outcomes = List<Outcome>()
@@ -50,7 +59,10 @@ pub fn Forecast.new(played: Game) -> Forecast {
       forecast.mornings.push(Morning { day, shelves: rehearsal.shop.shelves })
     }
 
-    for order in orders.filter(order => order.day == day) { outcomes.push(rehearsal.serve(order)) }
+    var laid_out = rehearsal.shop.shelves.filter_map(held => held)
+    for order in orders.filter(order => order.day == day) {
+      outcomes.push(rehearsal.serve(order, edit laid_out))
+    }
 
     first_hour = if day == played.day { played.hour } else { 0 }
     for hour in first_hour..calendar.hours_per_day { rehearsal.pass_hour(played.season, day, hour) }
@@ -77,9 +89,16 @@ fn Rehearsal.pass_hour(edit self, ahead: Season, day: Day, hour: Hour) {
   @quiet.pass_hour(climate)
 }
 
-fn Rehearsal.serve(edit self, order: Order) -> Outcome {
+// `laid_out` is what would be left by now if every piece were on display, in reading order.
+fn Rehearsal.serve(edit self, order: Order, edit laid_out: List<Piece>) -> Outcome {
   sold = @shop.serve(order.customer, order.day)
-  for sale in @shop.sales.last_items(sold) { @promised.add(sale.piece.id) }
+  bought = @shop.sales.last_items(sold).map(sale => sale.piece)
+  for piece in bought { @promised[piece.id] = order.day }
+
+  // The sort is stable, so a tie goes to the first in reading order.
+  wish = order.customer.wish
+  choices = laid_out.filter(piece => wish.accepts(piece)).sorted_by(piece => wish.distance(piece))
+  laid_out.retain(piece => not choices.first_items(order.customer.count).has(piece))
 
   // If the customer chose again at the quiet stall, they might take a poached piece instead.
   for slot in 0..layout.slot_count {
@@ -95,6 +114,7 @@ fn Rehearsal.serve(edit self, order: Order) -> Outcome {
     poached: @quiet.shelves
       .filter_map(held => held)
       .filter(piece => find(@shop.shelves, piece.id) is none),
+    within_reach: choices.filter(piece => not bought.has(piece)),
   }
 }
 
@@ -126,9 +146,20 @@ fn Adviser.outlook(edit self, outcome: Outcome, matches: List<Piece>) -> Outlook
   if lacking > 0 { :short(lacking) } else { :covered }
 }
 
+// An earlier customer may prefer a hidden piece once it's out, so an order counts on only as many
+// as it would gain, starting with those that would be left for it.
 fn Adviser.count_on_matches(edit self, outcome: Outcome) -> List<Piece> {
-  wish = outcome.order.customer.wish
-  @count_on(@spare(outcome).filter(piece => wish.accepts(piece)), outcome)
+  suiting = @spare(outcome).filter(piece => outcome.order.customer.wish.accepts(piece))
+  var hidden = suiting.filter(piece => outcome.unsold.has(piece))
+  hidden.sort_by(piece => not outcome.within_reach.has(piece))
+  hidden.truncate(
+    outcome.within_reach.count(piece => not @is_needed_before(piece, outcome.order.day))
+  )
+  @count_on(hidden + suiting.filter(piece => outcome.poached.has(piece)), outcome)
+}
+
+fn Adviser.is_needed_before(self, piece: Piece, day: Day) -> Bool {
+  @spoken_for.get(piece.id) is some(needed) and needed < day
 }
 
 // The pieces that no order has yet, nearest first, and with the poached ones last.
@@ -143,7 +174,7 @@ fn Adviser.spare(self, outcome: Outcome) -> List<Piece> {
 // Sets aside the first of these pieces, as many as are missing, and returns them.
 fn Adviser.count_on(edit self, take pieces: List<Piece>, outcome: Outcome) -> List<Piece> {
   pieces.truncate(outcome.missing)
-  for piece in pieces { @spoken_for.add(piece.id) }
+  for piece in pieces { @spoken_for[piece.id] = outcome.order.day }
   pieces
 }
 

@@ -343,6 +343,41 @@ test "any trouble with an order's other pieces is shown in place of short, but h
   expect Forecast(played).outlooks[0].1 == expected
 }
 
+test "an order doesn't count on a hidden piece that would bring it nothing more" {
+  // On Tuesday, the first customer takes a lemon at 40 from the tray, but would prefer one at 57.
+  (others, count, passing_days, expected): (Lemons, Count, List<Weekday>, Outlook) = each(
+    ([], 1, [], :short(1)),
+    ([(17, 53)], 1, [], :covered),
+    ([(17, 53)], 2, [], :short(1)),
+    ([(17, 45)], 1, [], :covered),
+    ([(20, 50)], 2, [], :too_green),
+    ([(20, 66)], 1, [], :covered),
+    ([(17, 66)], 1, [], :too_ripe),
+    ([(5, 53)], 1, [1], :poached),
+  )
+  orders = [Wanted { day: 2, count: 1, target: 50 }, Wanted { day: 2, count, target: 65 }]
+  played = lemon_week([(4, 28), (16, 45)] + others, orders, passing_days)
+  expect Forecast(played).outlooks.map(((_, seen)) => seen) == [:on_track, expected]
+}
+
+test "that piece is left for a later order, and is no stand-in for an earlier day's" {
+  lemons: Lemons = [(4, 28), (16, 45), (17, 62)]
+  tuesday = [Wanted { day: 2, count: 1, target: 50 }, Wanted { day: 2, count: 1, target: 65 }]
+  expect Forecast(
+    lemon_week(lemons, tuesday + [Wanted { day: 3, count: 1, target: 60 }], [])
+  ).outlooks is [(_, :on_track), (_, :covered), (_, :covered)]
+  expect Forecast(
+    lemon_week(lemons, tuesday + [Wanted { day: 1, count: 1, target: 70 }], [])
+  ).outlooks is [(_, :covered), (_, :on_track), (_, :short(1))]
+}
+
+test "it does count on one that an earlier customer would take in place of another that suits it" {
+  orders = [Wanted { day: 2, count: 1, target: 50 }, Wanted { day: 2, count: 1, target: 65 }]
+  var played = lemon_week([(4, 48), (16, 45)], orders, [])
+  _ = pass_hours(edit played, each(0, 48))
+  expect Forecast(played).outlooks is [(_, :on_track), (_, :covered)]
+}
+
 // How many of an order's pieces its outlook takes to be in stock already. Once it's too late to
 // buy, advice may be about as little as one.
 fn counted_on(played: Game, order: Order, seen: Outlook) -> Int {

@@ -234,9 +234,9 @@ test "a piece isn't called hidden if an earlier customer would take it once it's
     (737, "hhhcnhh1nnll3nlll3n\rjhh\r", "42-62", "25-45"),
   )
   var player = Player(Game(seed))
-  expect orders_for(:peach, player.press(keys))
+  expect orders_for(:peach, player.press(keys)).last_items(2)
     == ["Sat 1 peach {first} on track", "Sat 1 peach {second} buy 1"]
-  expect orders_for(:peach, player.press("n"))
+  expect orders_for(:peach, player.press("n")).last_items(2)
     == ["Sat 1 peach {first} on track", "Sat 1 peach {second} 1 short"]
 }
 
