@@ -251,6 +251,13 @@ test "a piece is hidden if a tie would leave it for the later customer" {
   expect player.cash() == 49 and player.app.game.goodwill == 7
 }
 
+test "a piece that's already alone in the cooler isn't called too fast" {
+  var player = Player(Game(51))
+  screen = player.press("llllclclclljck1nnn\rjjllll\r")
+  expect screen.contains("Thu 22° 59   Fri 22° 60   Sat 23° 61")
+  expect orders_for(:banana, screen).last() == "Sat 1 banana 40-60 buy 1"
+}
+
 test "time never passes with a piece in hand" {
   var player = Player(game_with([(0, 50)], []))
   _ = player.press(" \r")
