@@ -290,6 +290,41 @@ test "it says to buy or hurry only what isn't too late, and gives up on nothing 
   }
 }
 
+test "a piece in the cooler is too fast only while it has company to be moved away from" {
+  (kind, slot, points): (Kind, Slot, Points) = (each(Kind.all), each(20, 23), each(25, 48, 70))
+  rush = Rush {
+    kind,
+    stock: [(slot, points), none, none],
+    weather: [20; calendar.season_days],
+    count: 1,
+    hours: each(30, 60, 72, 90),
+    outfit: [none; layout.container_count],
+    cash: 12,
+  }
+
+  // A piece of another kind is beside it, or in the bag next door.
+  other: Kind = if kind == :banana { :apple } else { :banana }
+  other_slot: Slot = each(19, 21)
+  var unordered = rush.game(0)
+  unordered.buy(other, other_slot)
+  due = morning_of(unordered, rush.due()).stall.shelves[slot] else panic("the piece is missing")
+
+  // The range ends at the ripeness that the piece will have, or just below it.
+  excess = each(0, 1)
+  var played = rush.game(due.points() - excess - 20)
+  played.buy(other, other_slot)
+  (order, seen) = Forecast(played).outlooks[0]
+  if excess == 0 {
+    expect seen == :covered
+  } else if other_slot == 21 and keepable(played, order).any(piece => piece.id == due.id) {
+    expect seen == :too_ripe
+  } else if is_in_time(played, Piece(0, kind, 12), order) {
+    expect seen == :to_buy(1)
+  } else {
+    expect seen == :short(1)
+  }
+}
+
 // The remaining tests draw a week of lemons, which give off no gas and so ripen independently.
 type Weekday = Int where 1 <= it <= 6
 type Count = u8 where 1 <= it <= 3
