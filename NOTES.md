@@ -61,7 +61,8 @@ None.
   after every remaining hour in my warmest container, in 99 ppm of gas. That takes every lamp that
   I own as on and every ice bed as off, and ignores filters.
 - An order doesn't count on another order's piece, on one that's too late or already ruined, or on
-  one that would be too ripe by the day even in the cooler.
+  one that would be too ripe by the day even in the cooler. A piece that's already alone there is
+  judged by its forecast, and any other as if it were there in no gas.
 - With N pieces too few to count on, it says "buy N", or "N short" if a new piece at 12 would be too
   late. "Poached", "too slow", "too fast" and "flies" replace "N short" where they apply to the
   pieces that it does count on. "Hidden" doesn't.

@@ -131,7 +131,7 @@ fn Adviser.outlook(edit self, outcome: Outcome, matches: List<Piece>) -> Outlook
 
   wish = outcome.order.customer.wish
   amiss = @spare(outcome)
-    .filter(piece => not wish.accepts(piece) and @could_yet_suit(piece.id, outcome.order))
+    .filter(piece => not wish.accepts(piece) and @could_yet_suit(piece, outcome.order))
   nearest = @count_on(matches + amiss, outcome)
   lacking = outcome.missing - nearest.size
   ripest_new = Piece(0, wish.kind, game.least_green)
@@ -179,16 +179,24 @@ fn Adviser.count_on(edit self, take pieces: List<Piece>, outcome: Outcome) -> Li
 }
 
 // Flies never leave, and a piece ripens even alone in the cooler, so no rearranging can save one
-// that would be too ripe there.
-fn Adviser.could_yet_suit(self, id: Size, order: Order) -> Bool {
-  wish = order.customer.wish
-  var piece =
-    find(@played.stall.shelves, id) else panic("the rehearsal has a piece that isn't in stock")
+// that would be too ripe there. `foreseen` is the piece as it will be on the order's day.
+fn Adviser.could_yet_suit(self, foreseen: Piece, order: Order) -> Bool {
+  (wish, shelves) = (order.customer.wish, @played.stall.shelves)
+  var piece = find(shelves, foreseen.id) else panic("the rehearsal has a piece that isn't in stock")
   if piece.kind != wish.kind or piece.is_flyblown() or @is_too_late(piece, order) { return false }
+
+  // Its forecast counts the gas that it gives off itself, which the estimate below leaves out.
+  ripest = wish.target + wish.tolerance
+  if is_alone_in_cooler(shelves, piece) { return foreseen.points() <= ripest }
 
   hours = (order.day - @played.day) * calendar.hours_per_day - @played.hour
   for _ in 0..hours { piece = piece.ripened(layout.cooler_temperature, 0) }
-  piece.points() <= wish.target + wish.tolerance
+  piece.points() <= ripest
+}
+
+fn is_alone_in_cooler(shelves: Shelves, piece: Piece) -> Bool {
+  cooler = layout.Container.cooler
+  shelves[cooler.first..cooler.first + cooler.size].filter_map(held => held) == [piece]
 }
 
 // It would still be too green after every remaining hour in the warmest container and the thickest

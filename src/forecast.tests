@@ -247,9 +247,18 @@ fn is_in_time(played: Game, piece: Piece, order: Order) -> Bool {
   at_best(played, piece, order.day) >= order.customer.wish.target - 10
 }
 
-// The pieces that wouldn't be too ripe for an order, each in a cooler of its own.
+// The pieces that wouldn't be too ripe for an order, each in a cooler of its own. One that already
+// has the cooler to itself goes by its forecast.
 fn keepable(played: Game, order: Order) -> List<Piece> {
+  morning = Forecast(played).mornings[order.day - played.day - 1]
+  cooled = morning.shelves[20..].filter_map(held => held)
   played.stall.shelves.filter_map(held => held).filter(piece => {
+    if cooled is [only]
+        and only.id == piece.id
+        and only.points() > order.customer.wish.target + 10 {
+      return false
+    }
+
     var chilled = piece
     for _ in played.day * 24 + played.hour..order.day * 24 { chilled = chilled.ripened(7, 0) }
     chilled.points() <= order.customer.wish.target + 10 and piece.flies() < 3
