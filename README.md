@@ -33,7 +33,7 @@ on each coming morning, and beside each order is how it will go if you move noth
 | too slow | Try the sunny tray, or a bag with a banana |
 | too fast | Move it away from the gas, or rest it in the cooler |
 | hidden, put out! | It's right, but in a bag or the cooler. Put it on display that morning |
-| 2 short | It's too late to buy or ripen that many. Have any others on display that morning |
+| 2 short | It lacks that many, and new ones would be too late. Have any others on display that morning |
 | poached | A passer-by will buy it first. Hide it, or stock a spare |
 | flies | Compost whatever is spotted, rotten or ruined, and keep ripe pieces apart |
 
@@ -47,6 +47,12 @@ its other pieces is shown in place of "short".
 every piece in its own slot, and the customers chose in turn. A "hidden" order would then be filled,
 and a "put out!" order would get more than it will as things stand. An earlier customer may take
 what you put out, so you may have to put out more pieces than the order needs.
+
+The outlooks have limits:
+- "Short" doesn't try sharing the fruit differently among the orders, so a move and a purchase may
+  still save the order.
+- "Too fast" doesn't promise that the cooler will be enough.
+- Where you put a piece out can decide a tie, since a customer takes the first in reading order.
 
 The degrees beside each coming morning, and in the morning's news, are the day's weather. Those
 shown for a container or a slot are its own temperature, which counts its fitting.

@@ -258,6 +258,14 @@ test "a piece that's already alone in the cooler isn't called too fast" {
   expect orders_for(:banana, screen).last() == "Sat 1 banana 40-60 buy 1"
 }
 
+test "short doesn't try sharing the fruit differently" {
+  var player = Player(Game(866))
+  expect orders_for(:lemon, player.press("hhhchh1njllll6nnn"))
+    == ["Sat 1 lemon 22-42 hidden", "Sat 1 lemon 45-65 1 short"]
+  expect orders_for(:lemon, player.press("\rkl\r6"))
+    == ["Sat 1 lemon 22-42 on track", "Sat 1 lemon 45-65 on track"]
+}
+
 test "time never passes with a piece in hand" {
   var player = Player(game_with([(0, 50)], []))
   _ = player.press(" \r")
