@@ -1,10 +1,5 @@
 # Notes
 
-## Open questions
-- Should an order say "hidden" when no hidden piece suits it, but putting one out would tempt an
-  earlier customer away from a piece that does? The ticket only says when "hidden" mustn't be shown,
-  so for now it doesn't, and the order may say "buy" or "short".
-
 ## Rules that must always hold
 1. My fruit never gets less ripe, whatever I do with it.
 2. A fruit's pace comes from its kind, its temperature and the gas around it. More warmth or more

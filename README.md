@@ -51,6 +51,8 @@ what you put out, so you may have to put out more pieces than the order needs.
 The outlooks have limits:
 - "Short" doesn't try sharing the fruit differently among the orders, so a move and a purchase may
   still save the order.
+- An order says "hidden" or "put out!" only if a hidden piece suits that order. It doesn't when
+  putting a piece out would only draw an earlier customer away from one that suits it.
 - "Too fast" doesn't promise that the cooler will be enough.
 - Where you put a piece out can decide a tie, since a customer takes the first in reading order.
 
