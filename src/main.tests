@@ -57,3 +57,10 @@ test "it says so if there's no terminal" {
   Terminal.attached = false
   expect main() == 1 and Log.lines.any(line => line.contains("can't use the terminal"))
 }
+
+test "a wrong option is explained, and exits with 2" {
+  (arguments, reason): (List<Text>, Text) =
+    each((["--seed", "x"], "--seed has to be an integer"), (["--bogus"], "unknown option --bogus"))
+  Env.arguments = arguments
+  expect main() == 2 and Log.lines.any(line => line.contains(reason))
+}

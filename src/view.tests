@@ -83,6 +83,16 @@ test "an order's outlook follows the fruit as it's moved" {
   expect screen.contains("Sat 2 peach   40-60 buy 2")
 }
 
+test "a peach that's bought on Sunday, as its outlook says, fills Tuesday's order" {
+  var player = Player(Game(7))
+  expect orders_for(:peach, player.press("")).first() == "Tue 1 peach 25-45 buy 1"
+  screen = player.press("jlll3")
+  expect orders_for(:peach, screen).first() == "Tue 1 peach 25-45 on track"
+  expect screen.contains("Tue 22° 42✓")
+  expect orders_for(:peach, player.press("nnn")).first() == "Tue 1 peach 25-45 ✓ $7"
+  expect player.cash() == 35 and player.app.game.goodwill == 8
+}
+
 test "each outlook has the words that README.md gives it" {
   expect outlook_shown(game_with([(4, 25)], [(2, 1)])) == "on track"
   expect outlook_shown(game_with([(4, 5)], [(2, 1)])) == "too slow"
@@ -137,6 +147,21 @@ test "Space runs the clock, and it stops before the morning's customers are serv
   _ = player.press(" ")
   screen = player.wait(50)
   expect screen.contains("Monday 8:00") and screen.contains("Waiting for you to open: Ida.")
+}
+
+test "Space leaves the guide with the clock paused, and then runs it by the hour until morning" {
+  var player = Player(Game(7))
+  player.app.open_guide()
+  _ = player.press(" ")
+  screen = player.wait(3)
+  expect screen.contains("Sunday 8:00") and screen.contains("Space run")
+  _ = player.press(" ")
+  for hour in 9..=23 {
+    expect player.wait(1).lines()[0].contains("Sunday {hour}:00")
+  }
+
+  for _ in 0..8 { expect player.wait(1).lines()[0].contains("Sunday night") }
+  for _ in 0..3 { expect player.wait(1).lines()[0].contains("Monday 8:00") }
 }
 
 test "fruit that's held in the cooler has to be put out on the morning" {
@@ -251,6 +276,19 @@ test "a piece is hidden if a tie would leave it for the later customer" {
   expect player.cash() == 49 and player.app.game.goodwill == 7
 }
 
+test "an order isn't called hidden if the bagged piece would only draw an earlier customer away" {
+  var player = Player(Game(8976))
+  screen = player.press(bag_a_peach + "k3n\rjlll\r")
+  expect screen.contains("Saturday 8:00")
+  peaches =
+    player.app.game.stall.shelves.map(held => if held?.kind == :peach { held } else { none })
+  expect peaches[..14].filter_map(held => held?.points()) == [42, 25]
+  expect peaches[14..16].filter_map(held => held?.points()) == [34]
+  expect orders_for(:peach, screen) == ["Sat 1 peach 25-45 on track", "Sat 1 peach 42-62 1 short"]
+  expect orders_for(:peach, player.press("\rh\r"))
+    == ["Sat 1 peach 25-45 on track", "Sat 1 peach 42-62 on track"]
+}
+
 test "a piece that's already alone in the cooler isn't called too fast" {
   var player = Player(Game(51))
   screen = player.press("llllclclclljck1nnn\rjjllll\r")
@@ -280,6 +318,12 @@ test "g shows who gives off gas, and who is hurried by it" {
   screen = player.press("n")
   expect screen.contains("Gas in ppm") and not screen.contains(" ×1.0")
   expect not player.press("g").contains("×")
+}
+
+test "the overlay drops the tenths once a piece ripens ten times as fast" {
+  var player = Player(Game(7))
+  expect player.press("jj5111gnnn").lines()[14].starts_with("│ ×9.4 ")
+  expect player.press("n").lines()[14].starts_with("│ ×10  ≋×2.0 ≋×2.0 ≋×2.0│")
 }
 
 test "the inspector shows the gas at the cursor" {
@@ -327,6 +371,18 @@ test "a passer-by is announced until they've come, and their sale is reported" {
   screen = player.wait(1)
   expect screen.contains(kinds[1..].join(", ")) and not screen.contains(kinds.join(", "))
   expect news.about(:passing_sale(:kiwi)).text == "A passer-by bought 1 kiwi. +$6"
+}
+
+test "the news tells of each morning, and of flies and rot, and the books of what was lost" {
+  var player = Player(Game(7))
+  expect player.press("").contains("Sunday morning, 23°. This week's orders are in.")
+  expect player.press("nn").lines()[18..22].map(line => line.trim()) == [
+    "Monday morning, 24°. No orders are due today.",
+    "Flies have ruined one banana in the shady tray.",
+    "One banana has rotted in the shady tray.",
+    "Tuesday morning, 22°. Waiting for you to open: Priya.",
+  ]
+  expect page_rows(player.press("lllllcb")).has("Tue  Banana 100, rotten and full of flies")
 }
 
 test "the latest news is shown however much has happened" {
@@ -584,6 +640,14 @@ test "the keys under the stall all fit, whatever is going on" {
     each(("", "pick up", "run"), (" ", "pick up", "stop"), ("\r", "put down", "run"))
   expect player.press(keys).lines()[23].trim_end()
     == "Enter {enter} c compost u undo Space {space} f fittings g gas b books ? help q quit"
+}
+
+test "the fittings page says that a fitting is on, and what it sells for" {
+  var player = Player(Game(7))
+  expect page_rows(player.press("f1f"))[..2] == [
+    "Fittings for the sunny tray · $17 in the till",
+    "Gas filter fitted, and on. It sells for $5.",
+  ]
 }
 
 test "a piece stays in hand while a fitting is bought, or isn't" {
