@@ -8,6 +8,11 @@ pub data Wish { kind: Kind, target: Points, tolerance: Points }
 // `price` is for each piece.
 pub data Customer { name: Text, wish: Wish, count: u8, price: u8 }
 
+// The ends of the range, which are both acceptable.
+pub fn Wish.lowest(self) -> Int { @target - @tolerance }
+
+pub fn Wish.highest(self) -> Int { @target + @tolerance }
+
 pub fn Wish.distance(self, piece: Piece) -> Int { (piece.points() - @target).abs() }
 
 pub fn Wish.accepts(self, piece: Piece) -> Bool {

@@ -3,9 +3,9 @@
 import ./calendar { Day, Hour }
 import ./climate { Climate }
 import ./customer { Wish }
-import ./fruit { Piece }
+import ./fruit { Celsius, Gas, Piece, Points }
 import ./game { Game }
-import ./layout { Shelves }
+import ./layout { Shelves, pieces_in }
 import ./season { Order, Season }
 import ./stall { Stall }
 
@@ -59,13 +59,14 @@ pub fn Forecast.new(played: Game) -> Forecast {
       forecast.mornings.push(Morning { day, shelves: rehearsal.shop.shelves })
     }
 
-    var laid_out = rehearsal.shop.shelves.filter_map(held => held)
+    var laid_out = pieces_in(rehearsal.shop.shelves)
     for order in orders.filter(order => order.day == day) {
       outcomes.push(rehearsal.serve(order, edit laid_out))
     }
 
-    first_hour = if day == played.day { played.hour } else { 0 }
-    for hour in first_hour..calendar.hours_per_day { rehearsal.pass_hour(played.season, day, hour) }
+    for hour in played.first_hour_left(day)..calendar.hours_per_day {
+      rehearsal.pass_hour(played.season, day, hour)
+    }
   }
 
   // Advice has to wait until now, since a piece that's spare one day may be sold on a later one.
@@ -110,16 +111,14 @@ fn Rehearsal.serve(edit self, order: Order, edit laid_out: List<Piece>) -> Outco
   Outcome {
     order,
     missing: order.customer.count - sold,
-    unsold: @shop.shelves.filter_map(held => held),
-    poached: @quiet.shelves
-      .filter_map(held => held)
-      .filter(piece => find(@shop.shelves, piece.id) is none),
+    unsold: pieces_in(@shop.shelves),
+    poached: pieces_in(@quiet.shelves).filter(piece => find(@shop.shelves, piece.id) is none),
     within_reach: choices.filter(piece => not bought.has(piece)),
   }
 }
 
 fn find(shelves: Shelves, id: Size) -> Piece? {
-  shelves.filter_map(held => held).first_where(piece => piece.id == id)
+  pieces_in(shelves).first_where(piece => piece.id == id)
 }
 
 // `matches` are the pieces that the order already counts on, which suit it as they lie.
@@ -131,11 +130,11 @@ fn Adviser.outlook(edit self, outcome: Outcome, matches: List<Piece>) -> Outlook
 
   wish = outcome.order.customer.wish
   amiss = @spare(outcome)
-    .filter(piece => not wish.accepts(piece) and @could_yet_suit(piece, outcome.order))
+    .filter(piece => not wish.accepts(piece) and could_yet_suit(@played, piece, outcome.order))
   nearest = @count_on(matches + amiss, outcome)
   lacking = outcome.missing - nearest.size
   ripest_new = Piece(0, wish.kind, game.least_green)
-  if lacking > 0 and not @is_too_late(ripest_new, outcome.order) { return :to_buy(lacking) }
+  if lacking > 0 and not is_too_late(@played, ripest_new, outcome.order) { return :to_buy(lacking) }
 
   // Part of an order is still worth saving.
   if nearest.any(piece => outcome.poached.has(piece)) { return :poached }
@@ -178,47 +177,64 @@ fn Adviser.count_on(edit self, take pieces: List<Piece>, outcome: Outcome) -> Li
   pieces
 }
 
-// Flies never leave, and a piece ripens even alone in the cooler, so no rearranging can save one
-// that would be too ripe there. `foreseen` is the piece as it will be on the order's day.
-fn Adviser.could_yet_suit(self, foreseen: Piece, order: Order) -> Bool {
-  (wish, shelves) = (order.customer.wish, @played.stall.shelves)
-  var piece = find(shelves, foreseen.id) else panic("the rehearsal has a piece that isn't in stock")
-  if piece.kind != wish.kind or piece.is_flyblown() or @is_too_late(piece, order) { return false }
-
-  // Its forecast counts the gas that it gives off itself, which the estimate below leaves out.
-  ripest = wish.target + wish.tolerance
-  if is_alone_in_cooler(shelves, piece) { return foreseen.points() <= ripest }
-
-  hours = (order.day - @played.day) * calendar.hours_per_day - @played.hour
-  for _ in 0..hours { piece = piece.ripened(layout.cooler_temperature, 0) }
-  piece.points() <= ripest
+// Whether any rearranging might still make a piece suit an order. Flies never leave, so a ruined
+// one can't be saved. `foreseen` is the piece as it will be on the order's day.
+fn could_yet_suit(played: Game, foreseen: Piece, order: Order) -> Bool {
+  wish = order.customer.wish
+  piece = find(played.stall.shelves, foreseen.id)
+    else panic("the rehearsal has a piece that isn't in stock")
+  piece.kind == wish.kind
+    and not piece.is_flyblown()
+    and not is_too_late(played, piece, order)
+    and at_slowest(played, piece, foreseen, order.day) <= wish.highest()
 }
 
-fn is_alone_in_cooler(shelves: Shelves, piece: Piece) -> Bool {
+fn is_too_late(played: Game, piece: Piece, order: Order) -> Bool {
+  at_fastest(played, piece, order.day) < order.customer.wish.lowest()
+}
+
+// How ripe a piece would be on that morning, in the warmest container and the thickest gas.
+fn at_fastest(played: Game, piece: Piece, due: Day) -> Points {
+  ripeness_by(played, piece, due, fruit.saturated, day => {
+    climate.warmest(played.season.weather[day], played.stall.fittings)
+  })
+}
+
+// How ripe a piece would be on that morning, alone in the cooler. If it's there already, `foreseen`
+// is the exact answer. Otherwise this is an estimate, which leaves out the piece's own gas.
+fn at_slowest(played: Game, piece: Piece, foreseen: Piece, due: Day) -> Points {
   cooler = layout.Container.cooler
-  shelves[cooler.first..cooler.first + cooler.size].filter_map(held => held) == [piece]
+  if pieces_in(played.stall.shelves[cooler.first..cooler.first + cooler.size]) == [piece] {
+    foreseen.points()
+  } else {
+    ripeness_by(played, piece, due, 0, _ => layout.cooler_temperature)
+  }
 }
 
-// It would still be too green after every remaining hour in the warmest container and the thickest
-// gas.
-fn Adviser.is_too_late(self, piece: Piece, order: Order) -> Bool {
-  var hurried = piece
-  for day in @played.day..order.day {
-    warmest = climate.warmest(@played.season.weather[day], @played.stall.fittings)
-    first_hour = if day == @played.day { @played.hour } else { 0 }
-    for _ in first_hour..calendar.hours_per_day {
-      hurried = hurried.ripened(warmest, fruit.saturated)
+// How ripe a piece would be on that morning, after every hour that's left in these conditions.
+fn ripeness_by(
+  played: Game,
+  piece: Piece,
+  due: Day,
+  gas: Gas,
+  temperature_on: fn(Day) -> Celsius,
+) -> Points {
+  var later = piece
+  for day in played.day..due {
+    temperature = temperature_on(day)
+    for _ in played.first_hour_left(day)..calendar.hours_per_day {
+      later = later.ripened(temperature, gas)
     }
   }
 
-  wish = order.customer.wish
-  hurried.points() < wish.target - wish.tolerance
+  later.points()
 }
 
+// Why a piece of the right kind won't do.
 fn fault(wish: Wish, piece: Piece) -> Outlook {
-  if piece.points() < wish.target - wish.tolerance {
+  if piece.points() < wish.lowest() {
     :too_green
-  } else if piece.points() <= wish.target + wish.tolerance and piece.is_flyblown() {
+  } else if piece.points() <= wish.highest() and piece.is_flyblown() {
     :flyblown
   } else {
     :too_ripe

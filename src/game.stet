@@ -94,6 +94,11 @@ pub fn Game.weather(self) -> Weather { @season.weather[@day] }
 
 pub fn Game.climate(self) -> Climate { Climate(@weather(), @stall.fittings, @day) }
 
+// The first hour that hasn't passed yet, of today or of a later day.
+pub fn Game.first_hour_left(self, day: Day) -> Hour {
+  if day == @day { @hour } else { 0 }
+}
+
 // This week's orders whose customers haven't come yet.
 pub fn Game.open_orders(self) -> List<Order> {
   @season.orders[@visits.size..].filter(order => calendar.week_of(order.day) == @week())

@@ -56,6 +56,9 @@ pub fn is_on_display(slot: Slot) -> Bool {
   container_of(slot).form.is_on_display
 }
 
+// The pieces in these slots, in reading order.
+pub fn pieces_in(slots: [Piece?]) -> List<Piece> { slots.filter_map(held => held) }
+
 // Before any fitting. Climate.temperature_at is the real one.
 pub fn temperature_at(slot: Slot, weather: Weather) -> Celsius {
   // The sunny tray is the first four slots, and the cooler is the last four.

@@ -52,8 +52,8 @@ const plans = [
 
 const weather_swing = 2
 const order_premium = 2
-pub const passing_target = 60
-pub const passing_tolerance = 20
+const passing_target = 60
+const passing_tolerance = 20
 const passing_hours: [Hour; 3] = [3, 6, 9]
 
 const neighbors = [

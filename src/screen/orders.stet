@@ -2,8 +2,8 @@
 import extra/term_ui as ui
 import extra/tui { Run }
 import /src/calendar
+import /src/customer { Wish }
 import /src/forecast { Forecast, Outlook }
-import /src/fruit { Points }
 import /src/game { Game, Visit }
 import /src/season { Order }
 import ./palette { Ink, run }
@@ -32,20 +32,17 @@ fn passers_by(played: Game) {
   coming = played.season.passers_by.filter(
     passer => passer.day == played.day and passer.hour >= played.hour
   )
-  if coming.is_empty() { return }
-  panels.line([
-    run("Passers-by today, {range(season.passing_target, season.passing_tolerance)}:", :faint),
-  ])
+  next = coming.first() else return
+  panels.line([run("Passers-by today, {range(next.customer.wish)}:", :faint)])
   panels.line([run(coming.map(passer => passer.customer.wish.kind.name).join(", "))])
 }
 
-fn range(target: Points, tolerance: Points) -> Text { "{target - tolerance}-{target + tolerance}" }
+fn range(wish: Wish) -> Text { "{wish.lowest()}-{wish.highest()}" }
 
 fn row(order: Order, ink: Ink, take status: Run) {
   wish = order.customer.wish
   wanted = "{order.customer.count} {wish.kind.name.pad_end(7)}"
-  ripeness = range(wish.target, wish.tolerance)
-  panels.line([run("{calendar.short_name(order.day)} {wanted} {ripeness} ", ink), status])
+  panels.line([run("{calendar.short_name(order.day)} {wanted} {range(wish)} ", ink), status])
 }
 
 fn outcome(visit: Visit) -> Run {
