@@ -1,5 +1,5 @@
 import random
-import ./customer { Customer }
+import ./customer { Customer, Wish }
 import ./fitting { Fitting }
 import ./fruit { Kind, Points }
 import ./layout { Container, Slot, Weather }
@@ -16,7 +16,6 @@ test "it says what stands in an order's way" {
   expect outlooks([(4, 5)], [(2, 1)]) == [:too_green]
   expect outlooks([(4, 50)], [(2, 1)]) == [:too_ripe]
   expect outlooks([(4, 25)], [(2, 3)]) == [:to_buy(2)]
-  expect fault(setups.wanting_peaches(1).wish, Piece(0, :peach, 50).with_flies(300)) == :flyblown
 }
 
 test "it warns that a passer-by will take an order's fruit, unless there's a spare" {
@@ -547,7 +546,8 @@ test "among several orders, a poached piece that suits one is never passed over"
     if not played.pass_hour().has(:passing_sale(:lemon)) { continue }
     sale = played.stall.sales.last() else panic("the sale wasn't recorded")
     suited = advice.filter(((order, _)) => {
-      piece = find(untouched[order.day - 1].shelves, sale.piece.id) else panic("it has vanished")
+      piece =
+        find_piece(untouched[order.day - 1].shelves, sale.piece.id) else panic("it has vanished")
       order.day > sale.day and order.customer.wish.accepts(piece)
     })
 

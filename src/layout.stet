@@ -59,6 +59,10 @@ pub fn is_on_display(slot: Slot) -> Bool {
 // The pieces in these slots, in reading order.
 pub fn pieces_in(slots: [Piece?]) -> List<Piece> { slots.filter_map(held => held) }
 
+pub fn find_piece(shelves: Shelves, id: Size) -> Piece? {
+  pieces_in(shelves).first_where(piece => piece.id == id)
+}
+
 // Before any fitting. Climate.temperature_at is the real one.
 pub fn temperature_at(slot: Slot, weather: Weather) -> Celsius {
   // The sunny tray is the first four slots, and the cooler is the last four.

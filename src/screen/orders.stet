@@ -3,8 +3,9 @@ import extra/term_ui as ui
 import extra/tui { Run }
 import /src/calendar
 import /src/customer { Wish }
-import /src/forecast { Forecast, Outlook }
+import /src/forecast { Forecast }
 import /src/game { Game, Visit }
+import /src/outlook { Outlook }
 import /src/season { Order }
 import ./palette { Ink, run }
 import ./panels
