@@ -63,20 +63,28 @@ pub fn Wish.closest(self, shelves: Shelves) -> Slot? {
 
   claim if result is some(slot) { beats_all_earlier(self, shelves, slot) }
 
+  @closest_among(shelves, slot => layout.is_on_display(slot))
+}
+
+// The same choice, for a customer who is shown other slots than those on display.
+pub inline fn Wish.closest_among(self, shelves: Shelves, is_shown: fn(Slot) -> Bool) -> Slot? {
   var best: Slot? = none, best_distance = 0
   for slot in 0..slot_count {
     invariant if best is some(chosen) {
-      is_on_offer(self, shelves, chosen) and best_distance == gap(self, shelves[chosen])
+      is_shown(chosen)
+        and shelves[chosen] is some(piece)
+        and @accepts(piece)
+        and best_distance == gap(self, shelves[chosen])
     }
 
     invariant every seen in 0..slot {
-      if is_on_offer(self, shelves, seen) {
+      if is_shown(seen) and shelves[seen] is some(piece) and @accepts(piece) {
         best is not none and best_distance <= gap(self, shelves[seen])
       }
     }
 
     piece = shelves[slot] else continue
-    if not layout.is_on_display(slot) or not @accepts(piece) { continue }
+    if not is_shown(slot) or not @accepts(piece) { continue }
     if best is none or @distance(piece) < best_distance {
       best = slot
       best_distance = @distance(piece)

@@ -1,9 +1,10 @@
 import random
+import ./calendar { Hour }
 import ./customer { Customer, Wish }
 import ./fitting { Fitting }
 import ./fruit { Kind, Points }
 import ./layout { Container, Slot, Weather }
-import ./season { PasserBy }
+import ./season { PasserBy, Season }
 import ./setups { fitted_out, game_with, pass_hours }
 
 fn outlooks(peaches: [(Slot, Points)], orders: [(Day, u8)]) -> List<Outlook> {
@@ -90,7 +91,7 @@ test "an order doesn't count on the piece that keeps a later one on track" {
   expect outlooks([(4, 20)], [(1, 1), (2, 1)]) == [:to_buy(1), :on_track]
 }
 
-test "it comes true if nothing is moved" (ripeness: [Points; 4], start: calendar.Hour) {
+test "it comes true if nothing is moved" (ripeness: [Points; 4], start: Hour) {
   peaches: List<(Slot, Points)> = [
     (0, ripeness[0]),
     (5, ripeness[1]),

@@ -31,7 +31,7 @@ pub data Outcome {
   // What else the customer could have taken, had the bags and the cooler been on display for all of
   // that morning's customers.
   within_reach: List<Piece>,
-}
+} where sold.size <= order.customer.count
 
 fn Outcome.missing(self) -> Size { @order.customer.count - @sold.size }
 

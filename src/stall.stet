@@ -339,12 +339,16 @@ pub fn Stall.pass_hour(edit self, climate: Climate) {
     is_hour_older(old @shelves[slot], @shelves[slot], climate.temperature_at(slot), @air.gas[slot])
   }
 
-  before = @shelves
-  @air = @air.after_hour(climate, slot => {
-    if before[slot] is some(piece) { piece.gas_output(climate.temperature_at(slot)) } else { 0 }
+  (@shelves, @air) = after_hour(@shelves, @air, climate)
+}
+
+// The fruit and the gas around it, an hour later.
+pub fn after_hour(shelves: Shelves, around: Air, climate: Climate) -> (Shelves, Air) {
+  next = around.after_hour(climate, slot => {
+    if shelves[slot] is some(piece) { piece.gas_output(climate.temperature_at(slot)) } else { 0 }
   })
 
-  @shelves = an_hour_older(before, @air, climate)
+  (an_hour_older(shelves, next, climate), next)
 }
 
 fn an_hour_older(before: Shelves, around: Air, climate: Climate) -> Shelves {
