@@ -7,7 +7,7 @@ import ./history
 import ./layout { Shelves, Slot, container_of, slot_count }
 import ./news { Line }
 import ./stall { Refusal }
-import ./undo { Step }
+import ./undo { Change, Step }
 
 // The fittings page is for the cursor's container, and says why its last key was refused.
 pub type Page = stall | fittings(Refusal?) | books(Week) | guide | quitting
@@ -68,6 +68,19 @@ fn App.tell(edit self, take line: Line) {
   if @lines.size > lines_kept { _ = @lines.remove(0) }
 }
 
+// Every change of the player's is made here. `action` makes it and says what it was, or else fails
+// and leaves the game alone. The clock stops so that there's time to take the change back.
+inline fn App.make_change<E>(edit self, action: fn(edit Game) -> Change fails E) {
+  before = @game
+  change = action(edit @game)
+  @steps.push(Frozen.of(Step { change, before }))
+  @is_running = false
+
+  // A piece in hand stays there, unless it's the one that was put down or composted.
+  if change is :moved(_, _) | :composted(_, _) { @picked = none }
+  if news.made(change) is some(line) { @tell(line) }
+}
+
 // The cursor wraps around at the edges.
 pub fn App.move_cursor(edit self, right: i8, down: i8) {
   column = (@cursor % layout.columns + right).floor_mod(layout.columns)
@@ -84,18 +97,31 @@ pub fn App.buy(edit self, kind: Kind) {
     @game == old @game and @is_running == old @is_running
   }
 
+  slot = @next_free_slot() else return @tell(news.refused(:slot_taken, @cursor))
+  @make_change((edit played) => {
+    played.buy(kind, slot)
+    :bought(kind, slot)
+  }) catch refusal {
+    return @tell(news.refused(refusal, slot))
+  }
+
+  @cursor = slot
+}
+
+// There's none if the cursor's container is full.
+fn App.next_free_slot(self) -> Slot? {
+  claim if result is some(slot) {
+    @game.stall.shelves[slot] is none and is_next_free(@game.stall.shelves, @cursor, slot)
+  } else {
+    not has_room(@game.stall.shelves, @cursor)
+  }
+
   container = container_of(@cursor)
   slots = List.filled_by(
     container.size,
     step => container.first + (@cursor - container.first + step) % container.size,
   )
-  slot = slots.first_where(slot => @game.stall.shelves[slot] is none) else @cursor
-  before = @game
-  @game.buy(kind, slot) catch refusal { return @tell(news.refused(refusal, slot)) }
-  @steps.push(Frozen.of(Step { change: :bought(kind, slot), before }))
-  @is_running = false
-  @cursor = slot
-  @tell(news.bought(kind, slot))
+  slots.first_where(slot => @game.stall.shelves[slot] is none)
 }
 
 spec fn has_room(shelves: Shelves, cursor: Slot) -> Bool {
@@ -121,11 +147,13 @@ pub fn App.pick_or_put(edit self) {
       and (@picked == old @cursor) == (@game.stall.shelves[old @cursor] is not none)
   }
 
-  if @picked.take() is some(origin) {
-    if origin == @cursor { return }
-    before = @game
-    @game.swap(origin, @cursor)
-    @steps.push(Frozen.of(Step { change: :moved(origin, @cursor), before }))
+  if @picked is some(origin) {
+    target = @cursor
+    if origin == target { return @put_back() }
+    @make_change((edit played) => {
+      played.swap(origin, target)
+      :moved(origin, target)
+    })
   } else if @game.stall.shelves[@cursor] is none {
     @tell(news.refused(:slot_empty, @cursor))
   } else {
@@ -145,12 +173,10 @@ pub fn App.compost(edit self) {
     stall.is_composting(old @game.stall, @game.stall, chosen, @game.day)
   }
 
-  slot = @picked.take() else @cursor
-  before = @game
-  piece = @game.compost(slot) catch refusal { return @tell(news.refused(refusal, slot)) }
-  @steps.push(Frozen.of(Step { change: :composted(piece, slot), before }))
-  @is_running = false
-  @tell(news.composted(piece))
+  slot = @picked else @cursor
+  @make_change((edit played) => :composted(played.compost(slot), slot)) catch refusal {
+    @tell(news.refused(refusal, slot))
+  }
 }
 
 // Does nothing once the game has ended.
@@ -165,15 +191,14 @@ pub fn App.buy_fitting(edit self, chosen: Fitting) {
     @game == old @game
   }
 
-  before = @game
-  @game.buy_fitting(chosen, container_of(@cursor)) catch refusal {
-    @page = :fittings(refusal)
-    return
+  slot = @cursor
+  @make_change((edit played) => {
+    played.buy_fitting(chosen, container_of(slot))
+    :fitting_bought(chosen, slot)
+  }) catch refusal {
+    return @refuse_fitting(refusal)
   }
 
-  @steps.push(Frozen.of(Step { change: :fitting_bought(chosen, @cursor), before }))
-  @is_running = false
-  @tell(news.fitting_bought(chosen, @cursor))
   @go_back()
 }
 
@@ -184,17 +209,18 @@ pub fn App.sell_fitting(edit self) {
     stall.is_fitting_sold(old @game.stall, @game.stall, container_of(@cursor), @game.day)
   }
 
-  before = @game
-  sold = @game.sell_fitting(container_of(@cursor)) catch refusal {
-    @page = :fittings(refusal)
-    return
+  slot = @cursor
+  @make_change((edit played) => {
+    :fitting_sold(played.sell_fitting(container_of(slot)), slot)
+  }) catch refusal {
+    return @refuse_fitting(refusal)
   }
 
-  @steps.push(Frozen.of(Step { change: :fitting_sold(sold, @cursor), before }))
-  @is_running = false
-  @tell(news.fitting_sold(sold, @cursor))
   @go_back()
 }
+
+// The reason is shown on the fittings page, and not in the news.
+fn App.refuse_fitting(edit self, refusal: Refusal) { @page = :fittings(refusal) }
 
 // Takes back the latest change, unless there's a piece in hand to put back.
 pub fn App.take_back(edit self) {

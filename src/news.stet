@@ -16,20 +16,17 @@ pub fn pieces(count: Int, kind: Kind) -> Text {
 
 fn place(slot: Slot) -> Text { "the {layout.container_of(slot).title.lower_ascii()}" }
 
-pub fn bought(kind: Kind, slot: Slot) -> Line {
-  Line { text: "Bought a green {kind.name} for {place(slot)}. -${kind.cost}" }
-}
+// A move isn't news, since the player can see it.
+pub fn made(change: Change) -> Line? {
+  text: Text = match change {
+    :bought(kind, slot) => "Bought a green {kind.name} for {place(slot)}. -${kind.cost}"
+    :moved(_, _) => return none
+    :composted(piece, _) => "Composted a {piece.stage().name} {piece.kind.name}."
+    :fitting_bought(chosen, slot) => "{chosen.title} bought for {place(slot)}. -${chosen.price}"
+    :fitting_sold(sold, slot) => "{sold.title} sold from {place(slot)}. +${sold.resale()}"
+  }
 
-pub fn composted(piece: Piece) -> Line {
-  Line { text: "Composted a {piece.stage().name} {piece.kind.name}." }
-}
-
-pub fn fitting_bought(chosen: Fitting, slot: Slot) -> Line {
-  Line { text: "{chosen.title} bought for {place(slot)}. -${chosen.price}" }
-}
-
-pub fn fitting_sold(sold: Fitting, slot: Slot) -> Line {
-  Line { text: "{sold.title} sold from {place(slot)}. +${sold.resale()}" }
+  Line { text }
 }
 
 pub fn taken_back(change: Change) -> Line {
