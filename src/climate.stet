@@ -36,12 +36,12 @@ pub fn Climate.new(weather: Weather, fittings: Fittings, today: Day) -> Climate 
 pub fn Climate.fitting_at(self, slot: Slot) -> Fitting? { @working[Int(container_of(slot))] }
 
 pub fn Climate.temperature_at(self, slot: Slot) -> Celsius {
-  spec usual = layout.temperature_at(slot, @weather)
+  spec usual = layout.unfitted_temperature(slot, @weather)
   claim if @fitting_at(slot) == :heat_lamp { result == usual + 6 }
   claim if @fitting_at(slot) == :ice_bed { result == max(usual - 10, 7) }
   claim if @fitting_at(slot) != :heat_lamp and @fitting_at(slot) != :ice_bed { result == usual }
 
-  unfitted = layout.temperature_at(slot, @weather)
+  unfitted = layout.unfitted_temperature(slot, @weather)
   match @fitting_at(slot) {
     some(:heat_lamp) => unfitted + lamp_warmth
     some(:ice_bed) => max(unfitted - ice_chill, coldest_ice)

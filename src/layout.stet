@@ -63,8 +63,7 @@ pub fn find_piece(shelves: Shelves, id: Size) -> Piece? {
   pieces_in(shelves).first_where(piece => piece.id == id)
 }
 
-// Before any fitting. Climate.temperature_at is the real one.
-pub fn temperature_at(slot: Slot, weather: Weather) -> Celsius {
+pub fn unfitted_temperature(slot: Slot, weather: Weather) -> Celsius {
   // The sunny tray is the first four slots, and the cooler is the last four.
   claim result == if slot < 4 { weather + 4 } else if slot >= 20 { 7 } else { weather }
 
@@ -80,7 +79,7 @@ pub fn are_adjacent(a: Slot, b: Slot) -> Bool {
   (a / columns - b / columns).abs() + (a % columns - b % columns).abs() == 1
 }
 
-expect [0, 4, 16, 20].map(slot => temperature_at(slot, 22)) == [26, 22, 22, 7]
+expect [0, 4, 16, 20].map(slot => unfitted_temperature(slot, 22)) == [26, 22, 22, 7]
 expect Container.all.size == container_count
 expect are_adjacent(3, 4) and are_adjacent(3, 11)
 expect not are_adjacent(7, 8) and not are_adjacent(3, 3) and not are_adjacent(3, 12)
