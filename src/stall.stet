@@ -66,9 +66,7 @@ pub type Stall {
   claim every method except [buy_fitting, sell_fitting, pay_upkeep] {
     @fittings == old @fittings and @payments == old @payments
   }
-  // Ripeness never goes backward.
-  claim every method { none_is_greener(old @shelves, @shelves) }
-  // The same, in a form that holds over any number of steps.
+  // Ripeness never goes backward, and records are only added to.
   claim every method { history.leads_to(old self, self) }
 
 spec fn copies_on(shelves: [Piece?], id: Int) -> Int {
@@ -90,16 +88,6 @@ pub spec fn Stall.has_no_record_after(self, today: Day) -> Bool {
     and @sales.all(sale => sale.day <= today)
     and @compost_heap.all(entry => entry.day <= today)
     and @payments.all(payment => payment.day <= today)
-}
-
-spec fn none_is_greener(before: Shelves, after: Shelves) -> Bool {
-  every from in 0..slot_count {
-    every to in 0..slot_count {
-      if before[from] is some(was) and after[to] is some(now) and was.id == now.id {
-        now.kind == was.kind and now.ripeness >= was.ripeness
-      }
-    }
-  }
 }
 
 pub fn Stall.new() -> Stall { Stall { shelves: [none; slot_count], air: Air() } }
