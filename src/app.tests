@@ -1,15 +1,6 @@
 // Checks taking back against a model that keeps no earlier games. It keeps a list of what was done,
 // strikes out what's taken back, and plays the rest again from the start of the season.
-import ./setups { game_with }
-
-type Deed =
-  | buy(Kind, Slot)
-  | move(Slot, Slot)
-  | compost(Slot)
-  | buy_fitting(Fitting, Slot)
-  | sell_fitting(Slot)
-  | hour
-  | morning
+import ./setups { Deed, game_with }
 
 fn App.go_to(edit self, slot: Slot) {
   right = slot % layout.columns - @cursor % layout.columns

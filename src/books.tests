@@ -1,32 +1,36 @@
-import ./fitting { Fitting }
-import ./layout { Container, Slot }
-import ./setups { game_with, pass_hours }
+import ./layout { container_of }
+import ./setups { Deed, game_with, pass_hours }
 
-type Step =
-  | buy(Kind, Slot)
-  | swap(Slot, Slot)
-  | compost(Slot)
-  | buy_fitting(Fitting, Container)
-  | sell_fitting(Container)
-  | wait(u8)
-
-fn play(edit played: Game, step: Step) {
-  match step {
+fn play(edit played: Game, deed: Deed) {
+  match deed {
     :buy(kind, slot) => played.buy(kind, slot)
-    :swap(a, b) => played.swap(a, b)
+    :move(from, to) => played.swap(from, to)
     :compost(slot) => _ = played.compost(slot)
-    :buy_fitting(chosen, container) => played.buy_fitting(chosen, container)
-    :sell_fitting(container) => _ = played.sell_fitting(container)
-    :wait(hours) => for _ in 0..hours {
-      if played.ending is none { _ = played.pass_hour() }
-    }
+    :buy_fitting(chosen, slot) => played.buy_fitting(chosen, container_of(slot))
+    :sell_fitting(slot) => _ = played.sell_fitting(container_of(slot))
+    :hour => wait(edit played, 1)
+    :morning => wait(edit played, 24 - played.hour)
   }
 }
 
-test "the books agree with the shelves, the till and the visits" (seed: Int, steps: List<Step>) {
+fn wait(edit played: Game, hours: Int) {
+  for _ in 0..hours {
+    if played.ending is none { _ = played.pass_hour() }
+  }
+}
+
+// Each turn is a few deeds, and then a wait of that many hours.
+test "the books agree with the shelves, the till and the visits" (
+  seed: Int,
+  turns: List<([Deed; 5], u8)>,
+) {
   var played = Game(seed)
-  for step in steps {
-    play(edit played, step) catch _ {}  // A refusal mustn't upset the books either.
+  for (deeds, hours) in turns {
+    for deed in deeds {
+      play(edit played, deed) catch _ {}  // A refusal mustn't upset the books either.
+    }
+
+    wait(edit played, hours)
   }
 
   pages = List.filled_by(played.week() + 1, week => Books(played, week))

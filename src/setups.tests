@@ -3,7 +3,7 @@ import random
 import ./calendar { Day }
 import ./customer { Customer, Wish }
 import ./fitting { Fitting }
-import ./fruit { Points }
+import ./fruit { Kind, Points }
 import ./game { Event, Game }
 import ./layout { Container, Slot, Weather }
 import ./season { Order, PasserBy, Season }
@@ -64,3 +64,14 @@ pub fn pass_hours(edit played: Game, hours: Int) -> List<Event> {
   for _ in 0..hours { events.append(played.pass_hour()) }
   events
 }
+
+// What a player can do, for tests that draw a game at random. A fitting goes by any slot of its
+// container. `hour` lets one hour pass, and `morning` the rest of the day.
+pub type Deed =
+  | buy(Kind, Slot)
+  | move(Slot, Slot)
+  | compost(Slot)
+  | buy_fitting(Fitting, Slot)
+  | sell_fitting(Slot)
+  | hour
+  | morning
