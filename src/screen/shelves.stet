@@ -8,17 +8,20 @@ import ./haze
 import ./palette { Ink, Rgb }
 import ./sprite
 
-const slot_width = sprite.width + 1
+const slot_width = sprite.width + 1     // With a gap, or its container's right wall.
 const shelf_height = sprite.height + 3  // With a rim, a tag and a base.
-pub const width = layout.columns * slot_width + 3
+pub const width = widest_shelf()
 pub const height = layout.rows * shelf_height
 
-// The left end, the middle and the right end of a container's rim, of its walls and of its base.
-table outline(form: Form) -> [Str; 3] {
-  :tray   => ["   ", "   ", "╘═╛"]
-  :bowl   => ["   ", "│ │", "╰─╯"]
-  :bag    => ["┌^┐", "│ │", "└─┘"]
-  :cooler => ["╔═╗", "║ ║", "╚═╝"]
+// A line across a container: its left end, what fills its middle, and its right end.
+type Edge = (Char, Char, Char)
+
+// A container's rim, its walls and its base.
+table outline(form: Form) -> [Edge; 3] {
+  :tray   => [(' ', ' ', ' '), (' ', ' ', ' '), ('╘', '═', '╛')]
+  :bowl   => [(' ', ' ', ' '), ('│', ' ', '│'), ('╰', '─', '╯')]
+  :bag    => [('┌', '^', '┐'), ('│', ' ', '│'), ('└', '─', '┘')]
+  :cooler => [('╔', '═', '╗'), ('║', ' ', '║'), ('╚', '═', '╝')]
 }
 
 table paint(container: Container) -> Rgb {
@@ -37,17 +40,23 @@ table nameplate(fitting: Fitting) -> (Str, Ink) {
   :ice_bed    => ("Ice", :cold)
 }
 
-// The column and row of the top left corner of a slot's picture.
+// The column and row of the top left corner of a slot's picture. Each container so far on its shelf
+// has added a column, for its left wall.
 fn position(slot: Slot) -> (Int, Int) {
   (column, row) = (slot % layout.columns, slot / layout.columns)
   walls = Container.all.count(other => other.first / layout.columns == row and other.first <= slot)
   (column * slot_width + walls, row * shelf_height + 1)
 }
 
+// A shelf ends where its last slot does, so the one with the most containers is the widest.
+fn widest_shelf() -> Int {
+  var widest = 0
+  for slot in 0..layout.slot_count { widest = max(widest, position(slot).0 + slot_width) }
+  widest
+}
+
 pub fn draw(edit frame: Frame, played: Game, shows_gas: Bool) {
   for container in Container.all { draw_container(edit frame, container, played) }
-  draw_awning(edit frame)
-  for container in Container.all { draw_fitting(edit frame, container, played) }
   for slot in 0..layout.slot_count { draw_slot(edit frame, played, slot, shows_gas) }
 }
 
@@ -90,29 +99,43 @@ fn draw_slot(edit frame: Frame, played: Game, slot: Slot, shows_gas: Bool) {
   )
 }
 
-fn draw_awning(edit frame: Frame) {
-  for column in 0..width - 1 {
-    stripe: Rgb = if column / 2 % 2 == 0 { (200, 70, 60) } else { (235, 225, 205) }
-    frame.put(column, 0, "▀", palette.style(stripe))
-  }
-}
-
 fn draw_container(edit frame: Frame, container: Container, played: Game) {
   (left, top) = position(container.first)
   inside = container.size * slot_width - 1
   style = palette.style(paint(container))
   [rim, walls, base] = outline(container.form)
-  for row, line in [rim, walls, walls, walls, base] {
-    parts = line.char_list()
-    frame.put(left - 1, top - 1 + row, "{parts[0]}{"{parts[1]}".repeat(inside)}{parts[2]}", style)
+
+  // The top shelf has the awning in place of rims.
+  if container.first < layout.columns {
+    draw_awning(edit frame, left - 1, left + inside)
+  } else {
+    frame.put(left - 1, top - 1, stretched(rim, inside), style)
+  }
+
+  for row, edge in [walls, walls, walls, base] {
+    frame.put(left - 1, top + row, stretched(edge, inside), style)
   }
 
   long = " {container.title} {played.climate().temperature_at(container.first)}° "
   title = if long.char_count() <= inside { long } else { " {container.title} " }
   frame.put(left + (inside - title.char_count()) / 2, top + shelf_height - 2, title, style)
+  draw_fitting(edit frame, container, played)
 }
 
-// Its name goes on the rim, over the middle of the container's first two slots.
+fn stretched(edge: Edge, inside: Size) -> Text {
+  (left_end, middle, right_end) = edge
+  "{left_end}{"{middle}".repeat(inside)}{right_end}"
+}
+
+// The stripes go by the frame's columns, so they carry on from one container to the next.
+fn draw_awning(edit frame: Frame, first: Int, last: Int) {
+  for column in first..=last {
+    stripe: Rgb = if column / 2 % 2 == 0 { (200, 70, 60) } else { (235, 225, 205) }
+    frame.put(column, 0, "▀", palette.style(stripe))
+  }
+}
+
+// Its name goes on the rim or the awning, over the middle of the container's first two slots.
 fn draw_fitting(edit frame: Frame, container: Container, played: Game) {
   fitted = played.stall.fitted_in(container) else return
   (name, ink) = nameplate(fitted.fitting)
