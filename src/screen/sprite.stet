@@ -6,6 +6,7 @@ import ./palette { Rgb }
 
 pub const width = 5
 pub const height = 2
+const cells = width * height
 
 // # is skin, + a highlight, - a shadow, o where a spot will come, s a stem and l a leaf.
 table pixels(kind: Kind) -> [Str; 4] {
@@ -56,14 +57,28 @@ fn pixel(piece: Piece, x: Int, y: Int) -> Rgb? {
   }
 }
 
+// Any more would hide the fruit.
+const most_flies_shown = 4
+
+// This has no factor in common with `cells`, so each cell has a different place in the queue below,
+// and the flies are scattered over the picture.
+const fly_stride = 3
+
+// The cells queue for flies, and those at the front get one each. The queue goes round with `beat`,
+// and starts at another cell for each piece, so that neighbors don't look alike.
+fn has_fly(piece: Piece, cell: Size, beat: Size) -> Bool {
+  place_in_queue = (cell * fly_stride + beat + piece.id) % cells
+  place_in_queue < min(piece.flies(), most_flies_shown)
+}
+
 // The flies move to other cells whenever `beat` changes.
 pub fn draw(edit frame: Frame, left: Size, top: Size, piece: Piece, behind: Rgb, beat: Size) {
-  for cell in 0..width * height {
+  for cell in 0..cells {
     (x, y) = (cell % width, cell / width)
-    has_fly = (cell * 3 + beat + piece.id) % (width * height) < min(piece.flies(), 4)
+    is_fly = has_fly(piece, cell, beat)
     (glyph, style) = match (pixel(piece, x, 2 * y), pixel(piece, x, 2 * y + 1)) {
-      (some(upper), some(_)) if has_fly => ("*", palette.style((0, 0, 0), upper))
-      _ if has_fly => ("*", palette.style((255, 255, 255), behind))
+      (some(upper), some(_)) if is_fly => ("*", palette.style((0, 0, 0), upper))
+      _ if is_fly => ("*", palette.style((255, 255, 255), behind))
       (some(upper), lower) => ("▀", palette.style(upper, lower else behind))
       (none, some(lower)) => ("▄", palette.style(lower, behind))
       (none, none) => (" ", palette.style(behind, behind))

@@ -27,3 +27,11 @@ test "a piece shows flies or eggs exactly when it can spread them, and never bot
     expect picture.contains("()") == (spreads_flies(piece) and swarm < 100)
   }
 }
+
+test "each fly is drawn, up to four" (kind: Kind, id: u8, beat: u8) {
+  for count in 0..=30 {
+    var frame = Frame((width, height))
+    draw(edit frame, 0, 0, Piece(id, kind, 90).with_flies(count * 100), palette.backdrop, beat)
+    expect frame.text().count("*") == min(count, 4)
+  }
+}
