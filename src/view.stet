@@ -137,6 +137,9 @@ fn books_screen(edit app: App, week: Week) {
   if app.game.ending is none { hints.insert(0, ("Enter", "back to the stall")) }
   panels.keys(hints)
 
+  // The list takes the up and down arrows by itself.
+  if is_typed('j') { ledger.scroll(week, 1) }
+  if is_typed('k') { ledger.scroll(week, -1) }
   if is_either(:left, 'h') { app.open_books(week - 1) }
   if is_either(:right, 'l') { app.open_books(week + 1) }
   if ui.is_pressed(:enter) or is_either(:escape, 'b') { app.go_back() }

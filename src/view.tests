@@ -467,10 +467,11 @@ test "each figure in the books is under its own heading, on its own week's page"
   ]
 }
 
-test "long books scroll to their last line" {
+test "long books scroll to their last line, and back" {
   var player = Player(game_with([], []))
   expect not player.press("6c".repeat(30) + "b").contains("Sales: 0")
   expect player.press(each("j", "\x1b[B").repeat(30)).contains("Sales: 0")
+  expect player.press(each("k", "\x1b[A").repeat(30)).contains("Disappointments: 0")
 }
 
 test "either ending gives a verdict, and nothing can be done afterward" {

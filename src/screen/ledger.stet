@@ -26,12 +26,15 @@ pub fn show(played: Game, week: Week) {
     })
 
     listed = entries(page)
-    name = "week {week}"
-    ui.scroll_list(name, listed.size, index => panels.line([listed[index]]))
-    if ui.is_pressed(:char('j')) { ui.scroll_by(name, 1) }
-    if ui.is_pressed(:char('k')) { ui.scroll_by(name, -1) }
+    ui.scroll_list(list_name(week), listed.size, index => panels.line([listed[index]]))
   })
 }
+
+// Scrolls a week's entries down by this many rows, or up if it's negative.
+pub fn scroll(week: Week, rows: Int) { ui.scroll_by(list_name(week), rows) }
+
+// Each week's list has its own name, so that it opens at the top.
+fn list_name(week: Week) -> Text { "week {week}" }
 
 fn stock_row(title: Str, cells: [Text]) -> Text {
   title.pad_end(13) + cells.map(cell => cell.pad_start(8)).join("")
