@@ -20,7 +20,7 @@ import ./stall { Refusal }
 
 const screen_columns = 80
 const screen_rows = 24
-const hour_length = 120ms
+pub const hour_length = 120ms
 
 pub fn show(edit app: App) {
   ui.with_size((columns, rows) => {

@@ -1,24 +1,10 @@
-// A Session runs the view with no terminal.
 import ./fitting { Fitting }
 import ./fruit { Points }
 import ./game { Game }
 import ./layout { Container, Slot }
 import ./news
+import ./play/helpers { Player, fit_shady_tray, inspected, orders_for, page_rows }
 import ./setups { fitted_out, game_with, pass_hours }
-
-type Player { app: App, session: ui.Session }
-
-fn Player.new(take played: Game) -> Player {
-  Player { app: App(played), session: ui.Session.new((80, 24)) }
-}
-
-// Returns the text on the screen after these keys.
-fn Player.press(edit self, keys: Str) -> Text {
-  @session.send_keys(keys, uses_alt: false)
-  @session.render((edit provider) => with ui.View = edit provider { show(edit @app) }).text()
-}
-
-fn Player.kind_at(self, slot: Size) -> Kind? { @app.game.stall.shelves[slot]?.kind }
 
 test "the arrows and hjkl move the cursor, which wraps" {
   var player = Player(game_with([], []))
@@ -100,9 +86,18 @@ test "each outlook has the words that README.md gives it" {
   expect outlook_shown(game_with([(4, 30), (5, 100), (6, 100), (7, 100)], [(2, 1)])) == "flies"
 }
 
+// The outlook of a game's only order, which is for peaches from 40 to 60.
 fn outlook_shown(take played: Game) -> Text {
   var player = Player(played)
-  player.press("").lines()[2].cut_text("40-60").1?.trim() else panic("no order is shown")
+  [row] = orders_for(:peach, player.press("")) else panic("there isn't just one order")
+  row.cut_text("40-60 ").1 else panic("the order has another range")
+}
+
+test "the busiest week's twelve orders are all listed, above the passers-by" {
+  var player = Player(game_with([], List.filled(12, (6, 1)), passing_days: [0]))
+  screen = player.press("")
+  expect orders_for(:peach, screen) == List.filled(12, "Sat 1 peach 40-60 buy 1")
+  expect screen.contains("Passers-by today")
 }
 
 test "the inspector shows a piece's present and its future" {
@@ -126,15 +121,6 @@ test "the screen shows today's weather, and each coming morning's" {
   expect screen.contains("Monday morning, 32°.") and screen.contains("Sunny tray 36°")
   expect screen.contains("Lemon {green + 4}, green · 36°")
   expect screen.contains("Tue 17° {green + 24}   Wed 25° {green + 30}   Thu 20° {green + 43}")
-}
-
-fn Player.wait(edit self, hours: Int) -> Text {
-  for _ in 0..hours {
-    @session.advance(hour_length)
-    _ = @press("")
-  }
-
-  @press("")
 }
 
 test "Space runs the clock, and it stops before the morning's customers are served" {
@@ -216,14 +202,6 @@ test "an order that will be short still gets advice on the part that can be save
 
   expect player.press("\rkh\r").contains("Fri 2 banana  40-60 too slow")
   expect player.press("c").contains("Fri 2 banana  40-60 2 short")
-}
-
-// The rows of the list of orders that are for one kind, with single spaces.
-fn orders_for(kind: Kind, screen: Str) -> List<Text> {
-  screen.lines()[2..8]
-    .map(line => line.char_list()[shelves.width..].map(char => "{char}").join(""))
-    .filter(row => row.contains(kind.name))
-    .map(row => row.words().list().join(" "))
 }
 
 test "a bagged piece is kept for the order that it suits, and obeying the outlooks fills both" {
@@ -347,11 +325,6 @@ test "a piece that spreads flies, but has no whole one, shows eggs" {
   expect [8, 4].map(slot => player.app.game.stall.shelves[slot]?.swarm) == [79, 38]
 }
 
-// The line under the stall.
-fn inspected(screen: Str) -> Text {
-  screen.lines().first_where(line => line.contains("° · gas"))?.trim() else panic("it isn't shown")
-}
-
 test "the prices on the screen are what the till gains and loses" {
   var player = Player(game_with([(4, 50), (5, 50)], [(0, 2)]))
   expect player.press("").contains("Avocado $4") and player.app.game.stall.cash == 34
@@ -408,11 +381,6 @@ test "the books open after Saturday, and list sales, disappointments and compost
   expect screen.contains("Sun  Peach 50, ripe        Ida           $7")
   expect player.press("lll").contains("Week 2 so far")
   expect player.press("\r").contains("Week 2/4  Sunday 8:00")
-}
-
-// The rows between the header and the key hints, without the blank ones.
-fn page_rows(screen: Str) -> List<Text> {
-  screen.lines()[1..23].filter(line => not line.is_blank()).map(line => "{line.trim()}")
 }
 
 test "each figure in the books is under its own heading, on its own week's page" {
@@ -607,11 +575,6 @@ test "the books list each fitting bought or sold, and give that money apart from
     "Sales: 0",
   ]
 }
-
-// From the first slot, these keys open the shady tray's fittings.
-const fit_shady_tray = "llllf"
-
-fn Player.cash(self) -> Int { @app.game.stall.cash }
 
 test "f pauses the clock, and shows the till, what's fitted and what's on offer" {
   var player = Player(fitted_out(game_with([], []), [(:shady_tray, :ice_bed)], cash: 1))
