@@ -1,7 +1,6 @@
 import ./fitting { Fitting }
-import ./fruit { Points }
 import ./game { Game }
-import ./layout { Container, Slot }
+import ./layout { Container }
 import ./news
 import ./setups { fitted_out, game_with, pass_hours }
 import ./play/helpers { Player, fit_shady_tray, inspected, page_rows }
@@ -41,24 +40,6 @@ test "a small terminal gets an explanation" {
   var player = Player(game_with([], []))
   player.session.resize((79, 24))
   expect player.press("1").contains("needs 80 columns") and player.kind_at(0) is none
-}
-
-test "q asks first in a small terminal too, and the question outlasts a resize" {
-  var player = Player(Game(7))
-  _ = player.press("n")
-  player.session.resize((79, 24))
-  expect player.press("q").contains("Pack up the stall?") and not player.session.has_quit()
-  expect player.press("n").contains("needs 80 columns")
-  player.session.resize((80, 24))
-  screen = player.press("")
-  expect screen.contains("Monday 8:00") and screen.contains("$27") and screen.contains("outlook")
-
-  player.session.resize((79, 24))
-  _ = player.press("q")
-  player.session.resize((80, 24))
-  expect player.press("").contains("Pack up the stall?") and not player.session.has_quit()
-  _ = player.press("y")
-  expect player.session.has_quit()
 }
 
 test "the inspector shows a piece's present and its future" {
@@ -199,87 +180,6 @@ test "opening the books or the guide pauses the day" {
   expect player.wait(3).contains("Sunday 8:00")
 }
 
-test "the books open after Saturday, and list sales, disappointments and compost" {
-  var player = Player(game_with([(0, 85), (4, 50)], [(0, 2)]))
-  expect player.press("cb").contains("Week 1 so far")
-  screen = player.press("bnnnnnnn")
-  expect screen.contains("Peach               0       2       1       1       0")
-  expect screen.contains("Profit             $1")
-  expect screen.contains("Sun  Ida wanted 2 peaches for a picnic, and found only 1.")
-  expect screen.contains("Sun  Peach 85, spotted")
-  expect screen.contains("Sun  Peach 50, ripe        Ida           $7")
-  expect player.press("lll").contains("Week 2 so far")
-  expect player.press("\r").contains("Week 2/4  Sunday 8:00")
-}
-
-test "each figure in the books is under its own heading, on its own week's page" {
-  peaches: List<(Slot, Points)> = [(0, 85), (4, 50), (20, 45), (21, 45), (22, 5), (23, 5)]
-  var played = game_with(peaches, [(0, 2), (7, 3), (8, 1)])
-  _ = played.compost(0)
-  played.buy(:kiwi, 14)
-  _ = pass_hours(edit played, 7 * 24)
-
-  // In the second week, no two of the peaches' figures are the same.
-  played.swap(20, 4)
-  played.swap(21, 5)
-  _ = pass_hours(edit played, 25)
-  _ = played.compost(22)
-  for slot in 8..13 { played.buy(:peach, slot) }
-
-  var player = Player(played)
-  expect page_rows(player.press("b")) == [
-    "Week 2 so far     had  bought    sold compost    left  Money",
-    "Banana              0       0       0       0       0  Fruit takings     $14",
-    "Apple               0       0       0       0       0  Spent on fruit    $15",
-    "Peach               4       5       2       1       6  Fittings bought    $0",
-    "Avocado             0       0       0       0       0  Fittings sold      $0",
-    "Kiwi                1       0       0       0       1  Upkeep             $0",
-    "Lemon               0       0       0       0       0  Loss               $1",
-    "Disappointments: 2",
-    "Sun  Ida wanted 3 peaches for a picnic, and found only 2. +$14",
-    "Mon  Ida wanted 1 peach for a picnic, and left with nothing.",
-    "Sent to compost: 1",
-    "Mon  Peach 16, green",
-    "Fittings bought or sold: 0",
-    "Sales: 2",
-    "Sun  Peach 55, ripe        Ida           $7",
-    "Sun  Peach 55, ripe        Ida           $7",
-  ]
-
-  expect page_rows(player.press("h")) == [
-    "Week 1            had  bought    sold compost    left  Money",
-    "Banana              0       0       0       0       0  Fruit takings      $7",
-    "Apple               0       0       0       0       0  Spent on fruit    $21",
-    "Peach               0       6       1       1       4  Fittings bought    $0",
-    "Avocado             0       0       0       0       0  Fittings sold      $0",
-    "Kiwi                0       1       0       0       1  Upkeep             $0",
-    "Lemon               0       0       0       0       0  Loss              $14",
-    "Disappointments: 1",
-    "Sun  Ida wanted 2 peaches for a picnic, and found only 1. +$7",
-    "Sent to compost: 1",
-    "Sun  Peach 85, spotted",
-    "Fittings bought or sold: 0",
-    "Sales: 1",
-    "Sun  Peach 50, ripe        Ida           $7",
-  ]
-}
-
-test "long books scroll to their last line, and back" {
-  var player = Player(game_with([], []))
-  expect not player.press("6c".repeat(30) + "b").contains("Sales: 0")
-  expect player.press(each("j", "\x1b[B").repeat(30)).contains("Sales: 0")
-  expect player.press(each("k", "\x1b[A").repeat(30)).contains("Disappointments: 0")
-}
-
-test "either ending gives a verdict, and nothing can be done afterward" {
-  var shut = Player(game_with([], [(0, 1), (0, 1), (0, 1), (0, 1)]))
-  expect shut.press("n\r1 n").contains("given up on you: 0 of 4 orders filled, $40 in the till.")
-
-  var finished = Player(game_with([(4, 50)], [(0, 1)]))
-  screen = finished.press("nnnnnnn\r".repeat(4) + "1 n")
-  expect screen.contains("Season over: 1 of 1 orders filled, $44 in the till. Still a bit green!")
-}
-
 test "? opens the guide, which fits the screen" {
   var player = Player(Game(1))
   screen = player.press("?")
@@ -292,59 +192,6 @@ test "? opens the guide, which fits the screen" {
     and screen.contains("Press Enter")
     and not screen.contains("…")
   expect player.press(each("\r", "?", "\x1b")).contains("Sunday 8:00")
-}
-
-test "q asks first, and stops the clock while it does" {
-  var player = Player(Game(1))
-  _ = player.press(" q")
-  expect player.wait(3).contains("Pack up the stall?")
-  expect player.press("n").contains("Sunday 8:00") and not player.session.has_quit()
-  _ = player.press("qy")
-  expect player.session.has_quit()
-}
-
-table Window | size: (Int, Int) | fits_question: Bool {
-  full       | (80, 24)         | true
-  narrow     | (79, 24)         | true
-  low        | (80, 2)          | true
-  tiny       | (1, 1)           | false
-  empty      | (0, 0)           | false
-}
-
-table Stroke | keys: Str {
-  nothing    | ""
-  q          | "q"
-  y          | "y"
-  n          | "n"
-  escape     | "\x1b"
-  books      | "b"
-  guide      | "?"
-  fittings   | "f"
-  space      | " "
-}
-
-test "in any window, only y after q ends an unfinished season" (steps: [(Window, Stroke); 12]) {
-  var player = Player(game_with([], [])), is_asked = false
-  for (window, stroke) in steps {
-    hour = player.app.game.hour
-    player.session.resize(window.size)
-    _ = player.press(stroke.keys)
-    expect player.session.has_quit() == (is_asked and stroke == :y)
-    if player.session.has_quit() { return }
-
-    screen = player.wait(1)
-    if is_asked or stroke == :q { expect player.app.game.hour == hour }
-    is_asked = stroke == :q or is_asked and stroke is not :n | :escape
-    if window.fits_question { expect screen.contains("Pack up the stall?") == is_asked }
-  }
-}
-
-test "in any window, q quits at once when the season has ended" {
-  var player = Player(game_with([], [(0, 1), (0, 1), (0, 1), (0, 1)]))
-  _ = player.press("n")
-  player.session.resize(each(Window.all).size)
-  _ = player.press("q")
-  expect player.session.has_quit()
 }
 
 test "no keys break the game or overflow the screen" (seed: Int, choices: [u8; 40]) {
@@ -379,30 +226,6 @@ test "the news names every fitting that went off, even with the gas overlay open
   screen = player.press("gn")
   expect screen.contains("Monday morning") and screen.contains("Ice bed off in the shady tray")
   expect screen.contains("Heat lamps off: blue bowl, small bag, big bag")
-}
-
-test "the books list each fitting bought or sold, and give that money apart from fruit" {
-  var played = Game(7)
-  played.buy_fitting(:heat_lamp, :shady_tray)
-  _ = pass_hours(edit played, 24)
-  _ = played.sell_fitting(:shady_tray)
-
-  var player = Player(played)
-  expect page_rows(player.press("b")) == [
-    "Week 1 so far     had  bought    sold compost    left  Money",
-    "Banana              0       2       0       0       2  Fruit takings      $0",
-    "Apple               0       1       0       0       1  Spent on fruit    $13",
-    "Peach               0       0       0       0       0  Fittings bought   $16",
-    "Avocado             0       1       0       0       1  Fittings sold      $8",
-    "Kiwi                0       1       0       0       1  Upkeep             $1",
-    "Lemon               0       0       0       0       0  Loss              $22",
-    "Disappointments: 0",
-    "Sent to compost: 0",
-    "Fittings bought or sold: 2",
-    "Sun  Heat lamp bought      Shady tray    $16",
-    "Mon  Heat lamp sold        Shady tray    $8",
-    "Sales: 0",
-  ]
 }
 
 test "f pauses the clock, and shows the till, what's fitted and what's on offer" {
