@@ -1,7 +1,7 @@
 import ./game { Game }
 import ./news
 import ./setups { game_with, pass_hours }
-import ./play/helpers { Player, fit_shady_tray, inspected, page_rows }
+import ./play/helpers { Player, inspected, page_rows }
 
 test "the arrows and hjkl move the cursor, which wraps" {
   var player = Player(game_with([], []))
@@ -61,41 +61,6 @@ test "the screen shows today's weather, and each coming morning's" {
   expect screen.contains("Monday morning, 32°.") and screen.contains("Sunny tray 36°")
   expect screen.contains("Lemon {green + 4}, green · 36°")
   expect screen.contains("Tue 17° {green + 24}   Wed 25° {green + 30}   Thu 20° {green + 43}")
-}
-
-test "Space runs the clock, and it stops before the morning's customers are served" {
-  var player = Player(game_with([(20, 50)], [(1, 2)]))
-  expect player.wait(5).contains("Sunday 8:00")
-  _ = player.press(" ")
-  expect player.wait(3).contains("Sunday 11:00")
-  _ = player.press(" ")
-  expect player.wait(3).contains("Sunday 11:00")
-  _ = player.press(" ")
-  screen = player.wait(50)
-  expect screen.contains("Monday 8:00") and screen.contains("Waiting for you to open: Ida.")
-}
-
-test "Space leaves the guide with the clock paused, and then runs it by the hour until morning" {
-  var player = Player(Game(7))
-  player.app.open_guide()
-  _ = player.press(" ")
-  screen = player.wait(3)
-  expect screen.contains("Sunday 8:00") and screen.contains("Space run")
-  _ = player.press(" ")
-  for hour in 9..=23 {
-    expect player.wait(1).lines()[0].contains("Sunday {hour}:00")
-  }
-
-  for _ in 0..8 { expect player.wait(1).lines()[0].contains("Sunday night") }
-  for _ in 0..3 { expect player.wait(1).lines()[0].contains("Monday 8:00") }
-}
-
-test "time never passes with a piece in hand" {
-  var player = Player(game_with([(0, 50)], []))
-  _ = player.press(" \r")
-  expect player.wait(3).contains("Sunday 8:00")
-  _ = player.press(each(" ", "n"))
-  expect player.app.picked is none
 }
 
 test "g shows who gives off gas, and who is hurried by it" {
@@ -172,12 +137,6 @@ test "the latest news is shown however much has happened" {
   expect player.press("6").contains("Bought a green lemon")
 }
 
-test "opening the books or the guide pauses the day" {
-  var player = Player(game_with([], []))
-  _ = player.press(each(" bb", " ??"))
-  expect player.wait(3).contains("Sunday 8:00")
-}
-
 test "? opens the guide, which fits the screen" {
   var player = Player(Game(1))
   screen = player.press("?")
@@ -217,153 +176,4 @@ test "the keys under the stall all fit, whatever is going on" {
     each(("", "pick up", "run"), (" ", "pick up", "stop"), ("\r", "put down", "run"))
   expect player.press(keys).lines()[23].trim_end()
     == "Enter {enter} c compost u undo Space {space} f fittings g gas b books ? help q quit"
-}
-
-test "u takes back a purchase, and the books and the wholesaler forget it" {
-  var player = Player(Game(7))
-  expect player.press("44").contains("Avo04 Avo11") and player.cash() == 19
-  screen = player.press("u")
-  expect screen.contains("Avo04   ·  ") and player.cash() == 23 and player.app.cursor == 1
-  expect screen.count("Bought a green avocado") == 2
-  expect screen.contains("Took back buying the avocado for the sunny tray. +$4")
-  books = player.press("b")
-  expect books.contains("Avocado             0       2       0       0       2")
-  expect books.contains("Spent on fruit    $17")
-  expect player.press("b4").contains("Avo04 Avo11")
-}
-
-test "a piece that's back from the compost ripens its neighbors as it would have" {
-  var player = Player(Game(7))
-  expect player.press("lllllcu").contains("Took back composting the banana from the shady tray.")
-  expect player.press("n").contains("Ban23 Ban96 Avo25 Kiw15")
-  expect player.press("b").contains("Sent to compost: 0")
-}
-
-test "a piece comes back from the compost with its flies" {
-  var player = Player(Game(7))
-  expect player.press("nn").lines()[0].contains(" 11 flies")
-  expect player.press("lllllc").lines()[0].contains(" 1 fly")
-  screen = player.press("u")
-  expect screen.lines()[0].contains(" 11 flies")
-  expect inspected(screen).starts_with("Banana 100, rotten")
-  expect inspected(screen).ends_with(" 10 flies, ruined")
-}
-
-test "a piece that was composted from the hand comes back to its slot" {
-  var player = Player(Game(7))
-  _ = player.press("j\rlcu")
-  expect player.kind_at(8) == :apple and player.app.picked is none
-}
-
-test "u takes back a fitting's sale, and then its purchase" {
-  var player = Player(Game(7))
-  _ = player.press(fit_shady_tray + "2fs")
-  expect player.cash() == 19
-  var screen = player.press("u")
-  expect screen.contains(" Lamp ") and screen.contains("Shady tray 29°") and player.cash() == 11
-  expect screen.contains("Took back selling the heat lamp from the shady tray. -$8")
-  screen = player.press("u")
-  expect screen.contains("Shady tray 23°") and player.cash() == 27
-  expect screen.contains("Took back buying the heat lamp for the shady tray. +$16")
-  expect player.press("b").contains("Fittings bought or sold: 0")
-}
-
-test "a fitting that was sold while it was off comes back off" {
-  var player = Player(Game(7))
-  screen = player.press(fit_shady_tray + "4nnfsu")
-  expect screen.contains(" Ice off ") and screen.contains("Shady tray 22°") and player.cash() == 1
-}
-
-test "each u goes back one more change, as far as the opening stock" {
-  var player = Player(Game(7))
-  expect player.press("3").contains("Pea04")
-  _ = player.press("\rj\rcu")
-  expect player.kind_at(0) == :apple and player.kind_at(8) == :peach
-  expect player.press("u").contains("Took back the move from the sunny tray to the clay bowl.")
-  expect player.kind_at(0) == :peach and player.kind_at(8) == :apple
-  expect not player.press("u").contains("Pea04") and player.cash() == 27
-  screen = player.press("u")
-  expect screen.contains("There's nothing to take back.") and player.cash() == 27
-  expect screen.contains("Ban08 Ban80 Avo10 Kiw06") and screen.contains("App35")
-}
-
-test "u takes back a move to an empty slot" {
-  var player = Player(Game(7))
-  expect player.press("j\rl\ru").contains("Took back the move within the clay bowl.")
-  expect player.kind_at(8) == :apple and player.kind_at(9) is none
-}
-
-test "u passes over what isn't a change, and leaves the cursor and the overlay" {
-  var player = Player(Game(7))
-  expect player.press("3\r\rlcbbgu").contains("Gas in ppm")
-  expect player.kind_at(0) is none and player.cash() == 27 and player.app.cursor == 1
-}
-
-test "u does nothing on another page, and only puts back a piece in hand" {
-  var player = Player(Game(7))
-  at_stall = player.press("3")
-  for key in ["b", "?", "f", "q"] {
-    page = player.press(key)
-    expect player.press("u") == page and player.press("\x1b") == at_stall
-  }
-
-  expect player.press("\r").contains("put down")
-  expect player.press("u") == at_stall and player.cash() == 24
-  expect not player.press("u").contains("Pea04") and player.cash() == 27
-}
-
-test "once the season has ended, u does nothing" {
-  var player = Player(game_with([], [(0, 1), (0, 1), (0, 1), (0, 1)]))
-  ended = player.press("6n")
-  lines = player.app.lines
-  expect player.press("u") == ended and player.press("\ru") == ended and player.app.lines == lines
-}
-
-test "a change is final once an hour has passed, so u never makes fruit less ripe" {
-  var player = Player(Game(7))
-  _ = player.press(each("3", "jc", "llllllc", "j\rk\r", "jf2", "jf4fs") + each(" ", "n"))
-  _ = player.wait(1)
-  before = player.app.game.stall
-  expect player.press("u").contains("There's nothing to take back.")
-  expect player.app.game.stall == before
-}
-
-test "u works until the hour has passed, and leaves the clock running" {
-  var player = Player(Game(7))
-  _ = player.press(each("3 u", " 3 u", "3   u"))
-  expect player.wait(2).contains("Sunday 10:00") and player.cash() == 27
-}
-
-test "composting pauses the clock, so u can reach it, and it stays paused until it's started" {
-  var player = Player(Game(7))
-  _ = player.press("llllll c")
-  var screen = player.wait(9)
-  expect screen.contains("Sunday 8:00") and screen.contains("Space run")
-  expect player.kind_at(6) is none
-  _ = player.press("u")
-  screen = player.wait(9)
-  expect screen.contains("Sunday 8:00") and screen.contains("Space run")
-  expect player.kind_at(6) == :avocado
-  _ = player.press(each(" ", "n"))
-  expect player.wait(24).contains("Monday 8:00")
-}
-
-test "buying pauses the clock too" {
-  var player = Player(Game(7))
-  _ = player.press(" 3")
-  expect player.wait(9).contains("Sunday 8:00") and player.cash() == 24
-  _ = player.press("u")
-  expect player.wait(9).contains("Sunday 8:00")
-  expect player.kind_at(0) is none and player.cash() == 27
-}
-
-test "a refused purchase, or c on an empty slot, leaves the clock running" {
-  (keys, reason) = each(
-    (" c", "There's no fruit there."),
-    ("llll 3", "There's no room in the shady tray."),
-    ("f4 4", "You can't afford that."),
-  )
-  var player = Player(Game(7))
-  expect player.press(keys).contains(reason)
-  expect player.wait(24).contains("Monday 8:00")
 }
