@@ -1,11 +1,9 @@
 import random
 import ./calendar { Hour }
-import ./customer { Customer, Wish }
 import ./fitting { Fitting }
 import ./fruit { Kind, Points }
 import ./layout { Container, Slot, Weather }
-import ./season { PasserBy, Season }
-import ./setups { fitted_out, game_with, pass_hours }
+import ./setups { fitted_out, game_with, pass_hours, small_game, wanting }
 
 fn outlooks(peaches: [(Slot, Points)], orders: [(Day, u8)]) -> List<Outlook> {
   Forecast(game_with(peaches, orders)).outlooks.map(((_, seen)) => seen)
@@ -215,15 +213,8 @@ fn Rush.due(self) -> Day { @hours.ceil_div(24) }
 
 // The order's range is from `lowest` to 20 more.
 fn Rush.game(self, lowest: Int) -> Game {
-  var shop = Stall()
-  for (slot, points) in @stock.filter_map(held => held) {
-    if shop.shelves[slot] is none { shop.buy(@kind, points, slot, 0) }
-  }
-
-  wish = Wish { kind: @kind, target: lowest + 10, tolerance: 10 }
-  buyer = Customer { name: "Ida", wish, count: @count, price: 5 }
-  order = Order { customer: buyer, dish: :picnic, day: @due() }
-  opening = Game.start(Season { weather: @weather, orders: [order] }, shop, random.new(1))
+  orders = [(@due(), wanting(@kind, @count, target: lowest + 10))]
+  opening = small_game(@kind, @stock.filter_map(held => held), orders, weather: @weather)
   var played = fitted_out(opening, installed(@outfit), @cash)
   _ = pass_hours(edit played, @due() * 24 - @hours)
   played
@@ -342,31 +333,10 @@ data Wanted { day: Weekday, count: Count, target: Target }
 type Orders = List<Wanted> where 1 <= it.size <= 4
 type Lemons = List<(Slot, Points)> where it.size <= 8
 
-fn wanting_lemons(count: u8, target: Points, tolerance: Points) -> Customer {
-  Customer { name: "Ida", wish: Wish { kind: :lemon, target, tolerance }, count, price: 5 }
-}
-
 fn lemon_week(lemons: [(Slot, Points)], orders: [Wanted], passing_days: [Weekday]) -> Game {
-  var shop = Stall()
-  for (slot, points) in lemons {
-    if shop.shelves[slot] is none { shop.buy(:lemon, points, slot, 0) }
-  }
-
-  ahead = Season {
-    weather: [20; calendar.season_days],
-    orders: orders.sorted_by(wanted => wanted.day).map(wanted => Order {
-      customer: wanting_lemons(wanted.count, wanted.target, 10),
-      dish: :lemonade,
-      day: wanted.day,
-    }),
-    passers_by: passing_days.map(day => PasserBy {
-      customer: wanting_lemons(1, 60, 20),
-      day,
-      hour: 3,
-    }),
-  }
-
-  Game.start(ahead, shop, random.new(1))
+  customers = orders.map(wanted => (Day(wanted.day), wanting(:lemon, wanted.count, wanted.target)))
+  passer = wanting(:lemon, 1, target: 60, tolerance: 20)
+  small_game(:lemon, lemons, customers, passing_days.map(day => (Day(day), passer)))
 }
 
 test "a piece that's too late for one order is left for the next" {

@@ -1,4 +1,4 @@
-import ./setups { fitted_out, game_with, pass_hours, wanting_peaches }
+import ./setups { fitted_out, game_with, pass_hours, wanting }
 import ./season { PasserBy }
 
 test "a season opens with 7 goodwill, and five pieces paid for out of $40" (seed: Int) {
@@ -69,7 +69,7 @@ test "a filled order at the back of the line doesn't save a ruinous morning" {
 test "a passer-by buys from the display, and doesn't mind finding nothing" {
   var game = game_with([(4, 50), (14, 50)], [])
   game.season.passers_by =
-    [3, 6].map(hour => PasserBy { customer: wanting_peaches(1), day: 0, hour })
+    [3, 6].map(hour => PasserBy { customer: wanting(:peach, 1), day: 0, hour })
   expect pass_hours(edit game, 3).is_empty()
   expect pass_hours(edit game, 21) == [:passing_sale(:peach)] and game.goodwill == 7
 }

@@ -1,4 +1,4 @@
-// Small games for tests, in which everyone wants peaches from 40 to 60.
+// Small games for tests, and ways to play them.
 import random
 import ./calendar { Day }
 import ./customer { Customer, Wish }
@@ -9,32 +9,47 @@ import ./layout { Container, Slot, Weather }
 import ./season { Order, PasserBy, Season }
 import ./stall { Stall }
 
-pub fn wanting_peaches(count: u8) -> Customer {
-  Customer { name: "Ida", wish: Wish { kind: :peach, target: 50, tolerance: 10 }, count, price: 7 }
+// Ida pays what an order does. Unless she's told otherwise, she takes anything from 40 to 60.
+pub fn wanting(kind: Kind, count: u8, target: Points = 50, tolerance: Points = 10) -> Customer {
+  Customer { name: "Ida", wish: Wish { kind, target, tolerance }, count, price: kind.price + 2 }
 }
 
-// Each order is a day and a number of peaches. Someone passes by on each of `passing_days`.
-// `weather` is for the first days, and the rest are 20 °C.
+// A game whose stock is all of one kind, and which has only these customers. A piece is left out if
+// its slot is taken. `weather` is for the first days, and the rest are 20 °C.
+pub fn small_game(
+  kind: Kind,
+  stock: [(Slot, Points)],
+  orders: [(Day, Customer)],
+  passers_by: [(Day, Customer)] = [],
+  weather: [Weather] = [],
+) -> Game {
+  var shop = Stall()
+  for (slot, points) in stock {
+    if shop.shelves[slot] is none { shop.buy(kind, points, slot, 0) }
+  }
+
+  var ahead = Season {
+    weather: [20; calendar.season_days],
+    orders: orders.map(((day, customer)) => Order { customer, dish: :picnic, day }),
+    passers_by: passers_by.map(((day, customer)) => PasserBy { customer, day, hour: 3 }),
+  }
+
+  ahead.orders.sort_by(order => order.day)
+  for day, degrees in weather { ahead.weather[day] = degrees }
+  Game.start(ahead, shop, random.new(1))
+}
+
+// A small game in which everyone wants peaches from 40 to 60. Each order is a day and a number of
+// them, and someone passes by for one on each of `passing_days`.
 pub fn game_with(
   peaches: [(Slot, Points)],
   orders: [(Day, u8)],
   passing_days: [Day] = [],
   weather: [Weather] = [],
 ) -> Game {
-  var shop = Stall()
-  for (slot, points) in peaches { shop.buy(:peach, points, slot, 0) }
-  var ahead = Season {
-    weather: [20; calendar.season_days],
-    passers_by: passing_days.map(day => PasserBy { customer: wanting_peaches(1), day, hour: 3 }),
-    orders: orders.map(((day, count)) => Order {
-      customer: wanting_peaches(count),
-      dish: :picnic,
-      day,
-    }),
-  }
-
-  for day, degrees in weather { ahead.weather[day] = degrees }
-  Game.start(ahead, shop, random.new(1))
+  customers = orders.map(((day, count)) => (day, wanting(:peach, count)))
+  passers_by = passing_days.map(day => (day, wanting(:peach, 1)))
+  small_game(:peach, peaches, customers, passers_by, weather)
 }
 
 // Starts a game again, with these fittings and this much in the till.

@@ -1,8 +1,9 @@
 // The weekly books, and the verdict at the end of a season.
+import /src/calendar { Day }
 import /src/fruit { Points }
 import /src/game { Game }
 import /src/layout { Slot }
-import /src/setups { game_with, pass_hours }
+import /src/setups { game_with, pass_hours, small_game, wanting }
 import ./helpers { Player, page_rows }
 
 test "the books open after Saturday, and list sales, disappointments and compost" {
@@ -108,4 +109,26 @@ test "either ending gives a verdict, and nothing can be done afterward" {
   var finished = Player(game_with([(4, 50)], [(0, 1)]))
   screen = finished.press("nnnnnnn\r".repeat(4) + "1 n")
   expect screen.contains("Season over: 1 of 1 orders filled, $44 in the till. Still a bit green!")
+}
+
+test "a season's rank goes by how many of its 36 orders were filled" {
+  (filled, rank): (Int, Str) = each(
+    (23, "Still a bit green!"),
+    (24, "Coming along nicely!"),
+    (29, "Coming along nicely!"),
+    (30, "Pick of the bunch!"),
+    (35, "Pick of the bunch!"),
+    (36, "Top banana!"),
+  )
+
+  // Two orders a day want a new lemon. The misses are spread out, so that goodwill lasts.
+  orders = List.filled_by(36, turn => (Day(turn / 2), wanting(:lemon, 1, target: 10)))
+  var player = Player(small_game(:lemon, [], orders))
+  for day in 0..28 {
+    lemons = if day < 18 { (day + 1) * filled / 18 - day * filled / 18 } else { 0 }
+    _ = player.press("6".repeat(lemons) + "n\x1b")
+  }
+
+  expect page_rows(player.press(""))[0]
+    == "Season over: {filled} of 36 orders filled, ${40 + 4 * filled} in the till. {rank}"
 }
