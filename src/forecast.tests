@@ -1,9 +1,10 @@
 import random
 import ./calendar { Hour }
+import ./customer { Customer }
 import ./fitting { Fitting }
 import ./fruit { Kind, Points }
 import ./layout { Container, Slot, Weather }
-import ./setups { fitted_out, game_with, pass_hours, small_game, wanting }
+import ./setups { fitted_out, game_with, morning_of, pass_hours, small_game, wanting }
 
 fn outlooks(peaches: [(Slot, Points)], orders: [(Day, u8)]) -> List<Outlook> {
   Forecast(game_with(peaches, orders)).outlooks.map(((_, seen)) => seen)
@@ -67,8 +68,7 @@ test "so does one that will be too ripe even in the cooler" {
 }
 
 test "an order doesn't count on another kind, or on a piece that flies have ruined" {
-  var played = game_with([(20, 40), (21, 100)], [(13, 1)])
-  _ = pass_hours(edit played, 12 * 24)
+  var played = morning_of(game_with([(20, 40), (21, 100)], [(13, 1)]), 12)
   played.buy(:apple, 4)
   expect played.stall.shelves[20] is some(peach) and peach.is_flyblown() and peach.points() <= 60
   expect Forecast(played).outlooks is [(_, :to_buy(1))]
@@ -100,7 +100,7 @@ test "it comes true if nothing is moved" (ripeness: [Points; 4], start: Hour) {
   _ = pass_hours(edit played, start)
   forecast = Forecast(played)
   for morning in forecast.mornings {
-    _ = pass_hours(edit played, 24 - played.hour)
+    played = morning_of(played, played.day + 1)
     expect played.day == morning.day and played.stall.shelves == morning.shelves
   }
 
@@ -113,7 +113,7 @@ test "each day ripens the fruit in its own weather" {
   played.buy(:lemon, 4)
   green = played.stall.shelves[4]?.points() else panic("the lemon is missing")
   today = each(0..3)
-  _ = pass_hours(edit played, today * 24)
+  played = morning_of(played, today)
 
   // A lemon gains 2.9 points in a day at 14°, 15.4 at 32° and 6 at 20°.
   ripeness = Forecast(played).mornings.filter_map(morning => morning.shelves[4]?.points())
@@ -134,7 +134,7 @@ test "it comes true from any hour of the season, in any weather" (
   mornings = Forecast(played).mornings
   expect mornings.size == min(6, 27 - today)
   for morning in mornings {
-    _ = pass_hours(edit played, 24 - played.hour)
+    played = morning_of(played, played.day + 1)
     expect played.day == morning.day and played.stall.shelves == morning.shelves
   }
 }
@@ -166,7 +166,7 @@ test "it comes true all week while fittings go off, and sales bring them back on
   _ = pass_hours(edit played, hours % 96)
   (forecast, served) = (Forecast(played), played.visits.size)
   for morning in forecast.mornings.filter(morning => morning.day <= 7) {
-    while played.day < morning.day and played.ending is none { _ = played.pass_hour() }
+    played = morning_of(played, morning.day)
     if played.ending is none { expect played.stall.shelves == morning.shelves }
   }
 
@@ -191,8 +191,7 @@ test "a poached piece is judged under a lamp that an earlier order keeps on" {
 }
 
 test "it stops at the end of the season" {
-  var played = game_with([], [])
-  _ = pass_hours(edit played, 25 * 24)
+  played = morning_of(game_with([], []), 25)
   expect Forecast(played).mornings.map(morning => morning.day) == [26, 27]
 }
 
@@ -266,7 +265,7 @@ test "it says to buy or hurry only what isn't too late, and gives up on nothing 
   (order, seen) = Forecast(played).outlooks[0]
 
   usable = keepable(played, order).filter(piece => is_in_time(played, piece, order))
-  _ = pass_hours(edit played, rush.hours)
+  played = morning_of(played, rush.due())
   amiss = played.stall.shelves
     .filter_map(held => held)
     .filter(
@@ -333,9 +332,11 @@ data Wanted { day: Weekday, count: Count, target: Target }
 type Orders = List<Wanted> where 1 <= it.size <= 4
 type Lemons = List<(Slot, Points)> where it.size <= 8
 
+const passer_name = "A passer-by"
+
 fn lemon_week(lemons: [(Slot, Points)], orders: [Wanted], passing_days: [Weekday]) -> Game {
   customers = orders.map(wanted => (Day(wanted.day), wanting(:lemon, wanted.count, wanted.target)))
-  passer = wanting(:lemon, 1, target: 60, tolerance: 20)
+  passer = Customer { ..wanting(:lemon, 1, target: 60, tolerance: 20), name: passer_name }
   small_game(:lemon, lemons, customers, passing_days.map(day => (Day(day), passer)))
 }
 
@@ -387,8 +388,7 @@ test "that piece is left for a later order, and is no stand-in for an earlier da
 
 test "it does count on one that an earlier customer would take in place of another that suits it" {
   orders = [Wanted { day: 2, count: 1, target: 50 }, Wanted { day: 2, count: 1, target: 65 }]
-  var played = lemon_week([(4, 48), (16, 45)], orders, [])
-  _ = pass_hours(edit played, each(0, 48))
+  played = morning_of(lemon_week([(4, 48), (16, 45)], orders, []), each(0, 2))
   expect Forecast(played).outlooks is [(_, :on_track), (_, :covered)]
 }
 
@@ -445,14 +445,12 @@ test "on the day, it says to put out exactly when a hidden piece would be taken"
     Wanted { day: 1, count: first, target: 60 },
     Wanted { day: 1, count: second, target: 30 },
   ]
-  var played = lemon_week(lemons, orders, [])
-  _ = pass_hours(edit played, 24)
+  played = morning_of(lemon_week(lemons, orders, []), 1)
   forecast = Forecast(played)
   hidden = played.stall.shelves[14..].filter_map(held => held)
-  _ = pass_hours(edit played, 1)
 
   for at, (order, seen) in forecast.outlooks {
-    missing = order.customer.count - played.visits[at].sold
+    missing = order.customer.count - sold_to(played, at)
     if missing == 0 {
       expect seen == :on_track
     } else if hidden.any(piece => order.customer.wish.accepts(piece)) {
@@ -474,16 +472,12 @@ test "an order that only passers-by spoil is poached, unless a hidden spare will
   lemons: List<(Slot, Points)> = [(4, suiting), (each(8, 16), other)]
   orders = [Wanted { day, count: 1, target }]
 
-  var quiet = lemon_week(lemons, orders, [])
-  _ = pass_hours(edit quiet, day * 24 + 1)
-  if quiet.visits[0].is_disappointment() { return }
+  if sold_to(lemon_week(lemons, orders, []), 0) == 0 { return }
 
-  var busy = lemon_week(lemons, orders, passing_days)
+  busy = lemon_week(lemons, orders, passing_days)
   (order, seen) = Forecast(busy).outlooks[0]
-  _ = pass_hours(edit busy, day * 24)
-  suiting_slot = busy.stall.shelves.find_where(
-    held => held is some(piece) and order.customer.wish.accepts(piece)
-  )
+  suiting_slot = morning_of(busy, day).stall.shelves
+    .find_where(held => held is some(piece) and order.customer.wish.accepts(piece))
   expect seen == match suiting_slot {
     some(slot) => if layout.is_on_display(slot) { Outlook.on_track } else { :covered }
     none => :poached
@@ -509,13 +503,11 @@ test "among several orders, a poached piece that suits one is never passed over"
     target: (ripeness[aim.lemon] + 6 * aim.day + aim.offset).clamp(30, 82),
   })
 
-  var played = lemon_week(lemons, orders, passing_days[..each(1, 2)])
+  played = lemon_week(lemons, orders, passing_days[..each(1, 2)])
   advice = Forecast(played).outlooks
 
   // Play the week out, and note the orders that each passer-by's lemon would have suited.
-  while played.day < 6 {
-    if not played.pass_hour().has(:passing_sale(:lemon)) { continue }
-    sale = played.stall.sales.last() else panic("the sale wasn't recorded")
+  for sale in morning_of(played, 6).stall.sales.filter(sale => sale.buyer == passer_name) {
     suited = advice.filter(((order, _)) => {
       piece =
         find_piece(untouched[order.day - 1].shelves, sale.piece.id) else panic("it has vanished")
@@ -542,14 +534,7 @@ fn contest(seed: Int) -> Game {
   })
 
   passing_days = List.filled_by(rng.below(2), _ => Weekday(rng.between(1, 5)))
-  var played = lemon_week(lemons, orders, passing_days)
-  _ = pass_hours(edit played, max(first_day - rng.below(3), 0) * 24)
-  played
-}
-
-fn morning_of(take played: Game, day: Day) -> Game {
-  while played.day < day { _ = played.pass_hour() }
-  played
+  morning_of(lemon_week(lemons, orders, passing_days), max(first_day - rng.below(3), 0))
 }
 
 // How many pieces the order in this position really gets, if nothing more is moved.

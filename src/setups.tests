@@ -74,6 +74,13 @@ pub fn fitted_out(opening: Game, fittings: [(Container, Fitting)], cash: u8) -> 
   played
 }
 
+// The game at opening time on that day, before any customer, or else as it ended.
+pub fn morning_of(take played: Game, day: Day) -> Game {
+  while played.day < day and played.ending is none { _ = played.pass_hour() }
+  played
+}
+
+// For a test that counts the hours, or reads what happened in them.
 pub fn pass_hours(edit played: Game, hours: Int) -> List<Event> {
   var events = List<Event>()
   for _ in 0..hours { events.append(played.pass_hour()) }

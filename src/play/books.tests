@@ -3,7 +3,7 @@ import /src/calendar { Day }
 import /src/fruit { Points }
 import /src/game { Game }
 import /src/layout { Slot }
-import /src/setups { game_with, pass_hours, small_game, wanting }
+import /src/setups { game_with, morning_of, pass_hours, small_game, wanting }
 import ./helpers { Player, page_rows }
 
 test "the books open after Saturday, and list sales, disappointments and compost" {
@@ -24,7 +24,7 @@ test "each figure in the books is under its own heading, on its own week's page"
   var played = game_with(peaches, [(0, 2), (7, 3), (8, 1)])
   _ = played.compost(0)
   played.buy(:kiwi, 14)
-  _ = pass_hours(edit played, 7 * 24)
+  played = morning_of(played, 7)
 
   // In the second week, no two of the peaches' figures are the same.
   played.swap(20, 4)
@@ -74,7 +74,7 @@ test "each figure in the books is under its own heading, on its own week's page"
 test "the books list each fitting bought or sold, and give that money apart from fruit" {
   var played = Game(7)
   played.buy_fitting(:heat_lamp, :shady_tray)
-  _ = pass_hours(edit played, 24)
+  played = morning_of(played, 1)
   _ = played.sell_fitting(:shady_tray)
 
   var player = Player(played)

@@ -1,5 +1,5 @@
 import /src/fruit { Points }
-import /src/setups { fitted_out, game_with, pass_hours }
+import /src/setups { fitted_out, game_with, morning_of, pass_hours }
 
 fn picture(played: Game) -> Text {
   var frame = Frame((width, height))
@@ -19,10 +19,9 @@ test "each container is named, and each piece is tagged in its own slot" {
 }
 
 test "flies are drawn on their fruit" {
-  var played = game_with([(0, 90)], [])
+  played = game_with([(0, 90)], [])
   expect picture(played).count("*") == 0
-  _ = pass_hours(edit played, 72)
-  expect picture(played).count("*") == 4
+  expect picture(morning_of(played, 3)).count("*") == 4
 }
 
 test "the overlay shows each slot's own gas" {
@@ -51,9 +50,7 @@ fn fully_fitted() -> Game {
     (:cooler, :fly_trap),
   ]
   peaches = Container.all.map(container => (container.first, Points(5)))
-  var played = fitted_out(game_with(peaches, []), fittings, cash: 1)
-  _ = pass_hours(edit played, 24)
-  played
+  morning_of(fitted_out(game_with(peaches, []), fittings, cash: 1), 1)
 }
 
 test "each container's rim names its fitting and says if it's off, and nothing else is covered" {
