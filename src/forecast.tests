@@ -1,92 +1,11 @@
 import random
 import ./calendar { Hour }
-import ./customer { Customer }
 import ./fitting { Fitting }
 import ./fruit { Kind, Points }
 import ./layout { Container, Slot, Weather }
-import ./setups { fitted_out, game_with, morning_of, pass_hours, small_game, wanting }
-
-fn outlooks(peaches: [(Slot, Points)], orders: [(Day, u8)]) -> List<Outlook> {
-  Forecast(game_with(peaches, orders)).outlooks.map(((_, seen)) => seen)
-}
-
-test "it says what stands in an order's way" {
-  expect outlooks([(4, 25)], [(2, 1)]) == [:on_track]
-  expect outlooks([(20, 45)], [(2, 1)]) == [:covered]
-  expect outlooks([(4, 5)], [(2, 1)]) == [:too_green]
-  expect outlooks([(4, 50)], [(2, 1)]) == [:too_ripe]
-  expect outlooks([(4, 25)], [(2, 3)]) == [:to_buy(2)]
-}
-
-test "it warns that a passer-by will take an order's fruit, unless there's a spare" {
-  expect Forecast(game_with([(4, 42)], [(1, 1)], [0])).outlooks is [(_, :poached)]
-  expect Forecast(game_with([(4, 42), (11, 42)], [(1, 1)], [0])).outlooks is [(_, :on_track)]
-}
-
-test "a green piece doesn't hide that warning, but a hidden spare that's right replaces it" {
-  expect Forecast(game_with([(4, 42), (11, 4)], [(1, 1)], [0])).outlooks is [(_, :poached)]
-  expect Forecast(game_with([(4, 48), (20, 41)], [(1, 1)], [0])).outlooks is [(_, :covered)]
-}
-
-test "it warns of a passer-by who takes a piece on its way to suiting an order" {
-  // The first lemon would be 70 on Thursday, but is sold at 52. The second only gets to 58.
-  played = lemon_week([(4, 46), (16, 34)], [Wanted { day: 4, count: 1, target: 72 }], [1])
-  expect Forecast(played).outlooks is [(_, :poached)]
-}
-
-test "it warns of a poached piece that an earlier order would otherwise have taken" {
-  lemons: Lemons = [(4, 46), (11, 39), (16, 34)]
-  orders = [Wanted { day: 2, count: 1, target: 56 }, Wanted { day: 4, count: 1, target: 72 }]
-  expect Forecast(lemon_week(lemons, orders, [])).outlooks is [(_, :on_track), (_, :on_track)]
-  expect Forecast(lemon_week(lemons, orders, [1])).outlooks is [(_, :on_track), (_, :poached)]
-}
-
-test "the warning goes to the order that the piece suits, not one that could hurry it" {
-  // The lemon would be 58 on Tuesday, and 70 on Thursday.
-  orders = [Wanted { day: 2, count: 1, target: 72 }, Wanted { day: 4, count: 1, target: 72 }]
-  expect Forecast(lemon_week([(4, 46)], orders, [])).outlooks is [(_, :short(1)), (_, :on_track)]
-  played = lemon_week([(4, 46)], orders, [each(1, 3)])
-  expect Forecast(played).outlooks is [(_, :short(1)), (_, :poached)]
-}
-
-test "the order that gives up that piece counts on its next best" {
-  orders = [Wanted { day: 2, count: 1, target: 72 }, Wanted { day: 4, count: 1, target: 72 }]
-  played = lemon_week([(4, 46), (20, 45)], orders, [3])
-  expect Forecast(played).outlooks is [(_, :too_green), (_, :poached)]
-}
-
-test "a piece that's already too ripe has to be replaced, and not slowed" {
-  expect outlooks([(4, 61)], [(2, 1)]) == [:to_buy(1)]
-}
-
-test "so does one that will be too ripe even in the cooler" {
-  expect outlooks([(20, 55)], [(6, 1)]) == [:to_buy(1)]
-
-  // A peach gains 2.9 points in two days there.
-  expect outlooks([(4, 58)], [(2, 1)]) == [:too_ripe]
-  expect outlooks([(4, each(59, 60))], [(2, 1)]) == [:to_buy(1)]
-}
-
-test "an order doesn't count on another kind, or on a piece that flies have ruined" {
-  var played = morning_of(game_with([(20, 40), (21, 100)], [(13, 1)]), 12)
-  played.buy(:apple, 4)
-  expect played.stall.shelves[20] is some(peach) and peach.is_flyblown() and peach.points() <= 60
-  expect Forecast(played).outlooks is [(_, :to_buy(1))]
-}
-
-test "the advice is about the piece that comes nearest" {
-  expect outlooks([(4, 5), (20, 45)], [(2, 1)]) == [:covered]
-  expect outlooks([(4, 0), (13, 40)], [(2, 1)]) == [:too_ripe]
-  expect outlooks([(4, 12), (13, 58)], [(2, 1)]) == [:too_green]
-}
-
-test "two orders don't count on one piece" {
-  expect outlooks([(20, 45)], [(1, 1), (2, 1)]) == [:covered, :to_buy(1)]
-  expect outlooks([(4, 30)], [(1, 1), (2, 1)]) == [:on_track, :to_buy(1)]
-}
-
-test "an order doesn't count on the piece that keeps a later one on track" {
-  expect outlooks([(4, 20)], [(1, 1), (2, 1)]) == [:to_buy(1), :on_track]
+import ./setups {
+  Count, Lemons, Target, Wanted, Weekday, fitted_out, game_with, lemon_week, morning_of,
+  passer_name, pass_hours, small_game, wanting,
 }
 
 test "it comes true if nothing is moved" (ripeness: [Points; 4], start: Hour) {
@@ -173,21 +92,6 @@ test "it comes true all week while fittings go off, and sales bring them back on
   for turn, visit in played.visits[served..] {
     expect (forecast.outlooks[turn].1 != :on_track) == visit.is_disappointment()
   }
-}
-
-test "an outlook allows for the morning when a lamp will go off" {
-  // A lemon gains 10 points in a day under the lamp, and 6 without it.
-  week = lemon_week([(4, 0)], [Wanted { day: 4, count: 1, target: 50 }], [])
-  (cash, expected): (u8, Outlook) = each((3, :on_track), (2, :too_green))
-  expect Forecast(fitted_out(week, [(:shady_tray, :heat_lamp)], cash)).outlooks[0].1 == expected
-}
-
-test "a poached piece is judged under a lamp that an earlier order keeps on" {
-  // With the lamp on every day, the lemon would be 70 on Thursday, but it's sold on Tuesday.
-  orders = [Wanted { day: 1, count: 1, target: 30 }, Wanted { day: 4, count: 1, target: 78 }]
-  week = lemon_week([(4, 30), (8, 25)], orders, [2])
-  expect Forecast(fitted_out(week, [(:shady_tray, :heat_lamp)], cash: 1)).outlooks
-    is [(_, :on_track), (_, :poached)]
 }
 
 test "it stops at the end of the season" {
@@ -324,74 +228,6 @@ test "a piece in the cooler is too fast only while it has company to be moved aw
   }
 }
 
-// The remaining tests draw a week of lemons, which give off no gas and so ripen independently.
-type Weekday = Int where 1 <= it <= 6
-type Count = u8 where 1 <= it <= 3
-type Target = Int where 30 <= it <= 82
-data Wanted { day: Weekday, count: Count, target: Target }
-type Orders = List<Wanted> where 1 <= it.size <= 4
-type Lemons = List<(Slot, Points)> where it.size <= 8
-
-const passer_name = "A passer-by"
-
-fn lemon_week(lemons: [(Slot, Points)], orders: [Wanted], passing_days: [Weekday]) -> Game {
-  customers = orders.map(wanted => (Day(wanted.day), wanting(:lemon, wanted.count, wanted.target)))
-  passer = Customer { ..wanting(:lemon, 1, target: 60, tolerance: 20), name: passer_name }
-  small_game(:lemon, lemons, customers, passing_days.map(day => (Day(day), passer)))
-}
-
-test "a piece that's too late for one order is left for the next" {
-  orders = [Wanted { day: 1, count: 1, target: 60 }, Wanted { day: 4, count: 1, target: 40 }]
-  expect Forecast(lemon_week([(20, 10)], orders, [])).outlooks is [(_, :short(1)), (_, :too_green)]
-}
-
-test "any trouble with an order's other pieces is shown in place of short, but hidden isn't" {
-  (lemons, passing_days, expected): (Lemons, List<Weekday>, Outlook) = each(
-    ([(4, 48)], [], :short(1)),
-    ([(16, 48)], [], :short(1)),
-    ([(4, 48)], [1], :poached),
-    ([(20, 40)], [], :too_green),
-    ([(0, 60)], [], :too_ripe),
-    ([(4, 48), (5, 100), (6, 100)], [], :flyblown),
-  )
-  played = lemon_week(lemons, [Wanted { day: 2, count: 2, target: 60 }], passing_days)
-  expect Forecast(played).outlooks[0].1 == expected
-}
-
-test "an order doesn't count on a hidden piece that would bring it nothing more" {
-  // On Tuesday, the first customer takes a lemon at 40 from the tray, but would prefer one at 57.
-  (others, count, passing_days, expected): (Lemons, Count, List<Weekday>, Outlook) = each(
-    ([], 1, [], :short(1)),
-    ([(17, 53)], 1, [], :covered),
-    ([(17, 53)], 2, [], :short(1)),
-    ([(17, 45)], 1, [], :covered),
-    ([(20, 50)], 2, [], :too_green),
-    ([(20, 66)], 1, [], :covered),
-    ([(17, 66)], 1, [], :too_ripe),
-    ([(5, 53)], 1, [1], :poached),
-  )
-  orders = [Wanted { day: 2, count: 1, target: 50 }, Wanted { day: 2, count, target: 65 }]
-  played = lemon_week([(4, 28), (16, 45)] + others, orders, passing_days)
-  expect Forecast(played).outlooks.map(((_, seen)) => seen) == [:on_track, expected]
-}
-
-test "that piece is left for a later order, and is no stand-in for an earlier day's" {
-  lemons: Lemons = [(4, 28), (16, 45), (17, 62)]
-  tuesday = [Wanted { day: 2, count: 1, target: 50 }, Wanted { day: 2, count: 1, target: 65 }]
-  expect Forecast(
-    lemon_week(lemons, tuesday + [Wanted { day: 3, count: 1, target: 60 }], [])
-  ).outlooks is [(_, :on_track), (_, :covered), (_, :covered)]
-  expect Forecast(
-    lemon_week(lemons, tuesday + [Wanted { day: 1, count: 1, target: 70 }], [])
-  ).outlooks is [(_, :covered), (_, :on_track), (_, :short(1))]
-}
-
-test "it does count on one that an earlier customer would take in place of another that suits it" {
-  orders = [Wanted { day: 2, count: 1, target: 50 }, Wanted { day: 2, count: 1, target: 65 }]
-  played = morning_of(lemon_week([(4, 48), (16, 45)], orders, []), each(0, 2))
-  expect Forecast(played).outlooks is [(_, :on_track), (_, :covered)]
-}
-
 // How many of an order's pieces its outlook takes to be in stock already. Once it's too late to
 // buy, advice may be about as little as one.
 fn counted_on(played: Game, order: Order, seen: Outlook) -> Int {
@@ -402,6 +238,8 @@ fn counted_on(played: Game, order: Order, seen: Outlook) -> Int {
     else => if is_in_time(played, Piece(0, :lemon, 12), order) { ordered } else { 1 }
   }
 }
+
+type Orders = List<Wanted> where 1 <= it.size <= 4
 
 test "whoever buys what it says has a piece for each one that's ordered" (
   lemons: Lemons,

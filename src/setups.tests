@@ -52,6 +52,23 @@ pub fn game_with(
   small_game(:peach, peaches, customers, passers_by, weather)
 }
 
+// The parts of a week of lemons, in ranges that suit drawing them at random.
+pub type Weekday = Int where 1 <= it <= 6
+pub type Count = u8 where 1 <= it <= 3
+pub type Target = Int where 30 <= it <= 82
+pub data Wanted { day: Weekday, count: Count, target: Target }
+pub type Lemons = List<(Slot, Points)> where it.size <= 8
+
+pub const passer_name = "A passer-by"
+
+// A small game of lemons, which give off no gas and so ripen independently. Each order takes 10
+// points either side of its target, and each passer-by one lemon from 40 to 80.
+pub fn lemon_week(lemons: [(Slot, Points)], orders: [Wanted], passing_days: [Weekday]) -> Game {
+  customers = orders.map(wanted => (Day(wanted.day), wanting(:lemon, wanted.count, wanted.target)))
+  passer = Customer { ..wanting(:lemon, 1, target: 60, tolerance: 20), name: passer_name }
+  small_game(:lemon, lemons, customers, passing_days.map(day => (Day(day), passer)))
+}
+
 // Starts a game again, with these fittings and this much in the till.
 pub fn fitted_out(opening: Game, fittings: [(Container, Fitting)], cash: u8) -> Game {
   var shop = copy opening.stall
