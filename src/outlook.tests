@@ -1,4 +1,4 @@
-// Cases of the outlooks that were worked out by hand.
+// Cases of the outlooks that were worked out by hand. src/outlook_models.tests draws others.
 import ./forecast { Forecast }
 import ./layout { Slot }
 import ./setups {

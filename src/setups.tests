@@ -69,6 +69,18 @@ pub fn lemon_week(lemons: [(Slot, Points)], orders: [Wanted], passing_days: [Wee
   small_game(:lemon, lemons, customers, passing_days.map(day => (Day(day), passer)))
 }
 
+// A fitting for each container, which is left out if it doesn't fit.
+pub type Outfit = [Fitting?; layout.container_count]
+
+pub fn installed(outfit: Outfit) -> List<(Container, Fitting)> {
+  Container.all.filter_map(container => {
+    chosen = try outfit[Int(container)]
+    if fitting.fits(chosen, container.form) { some((container, chosen)) } else { none }
+  })
+}
+
+pub type Pittance = u8 where it <= 12
+
 // Starts a game again, with these fittings and this much in the till.
 pub fn fitted_out(opening: Game, fittings: [(Container, Fitting)], cash: u8) -> Game {
   var shop = copy opening.stall
