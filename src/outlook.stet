@@ -144,7 +144,7 @@ fn Adviser.set_aside(edit self, pieces: [Piece], order: Order) {
 fn could_yet_suit(played: Game, foreseen: Piece, order: Order) -> Bool {
   wish = order.customer.wish
   piece = find_piece(played.stall.shelves, foreseen.id)
-    else panic("the rehearsal has a piece that isn't in stock")
+    else panic("the forecast has a piece that isn't in stock")
   piece.kind == wish.kind
     and not piece.is_flyblown()
     and not is_too_late(played, piece, order)

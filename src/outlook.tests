@@ -71,7 +71,7 @@ test "an order is poached if a passer-by will take its fruit, unless there's a s
   expect Forecast(game_with([(4, 42), (11, 42)], [(1, 1)], [0])).outlooks is [(_, :on_track)]
 }
 
-test "an order is still poached with a green piece in stock, but not with a hidden spare that suits" {
+test "an order is still poached with a green spare, but not with a hidden one that suits it" {
   expect Forecast(game_with([(4, 42), (11, 4)], [(1, 1)], [0])).outlooks is [(_, :poached)]
   expect Forecast(game_with([(4, 48), (20, 41)], [(1, 1)], [0])).outlooks is [(_, :covered)]
 }
@@ -142,7 +142,7 @@ test "an order doesn't count on a hidden piece that would bring it nothing more"
   expect Forecast(played).outlooks.map(((_, seen)) => seen) == [:on_track, expected]
 }
 
-test "a hidden piece that gains an order nothing is left for a later one, and frees no earlier day's" {
+test "a hidden piece that's no gain goes to a later order, and can't replace an earlier day's" {
   lemons: Lemons = [(4, 28), (16, 45), (17, 62)]
   tuesday = [Wanted { day: 2, count: 1, target: 50 }, Wanted { day: 2, count: 1, target: 65 }]
   expect Forecast(

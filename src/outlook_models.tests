@@ -1,5 +1,5 @@
 // Checks the outlooks in drawn games, against plain models and against what really happens. The
-// models share nothing with src/outlook.stet, so that one slip can't change both.
+// models are kept apart from src/outlook.stet, so that one slip can't change both.
 import random
 import ./calendar { Day, Hour }
 import ./forecast { Forecast }
