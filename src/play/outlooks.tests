@@ -34,12 +34,15 @@ test "an order's outlook follows the fruit as it's moved" {
   expect screen.contains("Sat 2 peach   40-60 buy 2")
 }
 
+// This is the example in README.md.
 test "a peach that's bought on Sunday, as its outlook says, fills Tuesday's order" {
   var player = Player(Game(7))
   expect orders_for(:peach, player.press("")).first() == "Tue 1 peach 25-45 buy 1"
   screen = player.press("jlll3")
   expect orders_for(:peach, screen).first() == "Tue 1 peach 25-45 on track"
-  expect screen.contains("Tue 22° 42✓")
+  expect screen.contains(
+    "Mon 24° 21   Tue 22° 42✓  Wed 24° sold Thu 21° sold Fri 20° sold Sat 23° sold"
+  )
   expect orders_for(:peach, player.press("nnn")).first() == "Tue 1 peach 25-45 ✓ $7"
   expect player.cash() == 35 and player.app.game.goodwill == 8
 }
